@@ -1,0 +1,108 @@
+// One tray of worms, and how they share the leaves on it.
+import ./leaf { Leaf }
+import ./worm { Conditions, Degrees, Fate, Pace, Worm, body, pace_at }
+
+pub data Tray {
+  worms: List<Worm> = [],
+  leaves: Leaf = 0,  // What has been laid on it today.
+}
+
+// How full the tray is, as a percentage. Over 100 is crowded.
+pub fn Tray.crowding(self) -> Size { @worms.sum(worm => space(worm)).ceil_div(tray_space / 100) }
+
+const tray_space = 120_000  // Every instar's `per_tray` divides this.
+
+fn space(worm: Worm) -> Size {
+  match worm.stage {
+    :feeding(instar, _) | :molting(instar, _) => tray_space / instar.per_tray
+    :spinning(_) | :cocoon => 0  // It has climbed into the straw above the tray.
+  }
+}
+
+pub fn Tray.appetite(self, pace: Pace) -> Leaf { @worms.sum(worm => worm.appetite(pace)) }
+
+// A full day's feed. Leaves never fall quite evenly, so it takes an eighth more than the worms can
+// eat to satisfy the weakest, and that's only if the tray isn't crowded.
+pub fn Tray.ration(self, pace: Pace) -> Leaf { (@appetite(pace) * 9).ceil_div(8) }
+
+// How much more or less than a fair share the strongest and weakest worms get, as a percentage.
+type Scramble = Int where 5 <= it <= 80
+
+// Worms fight harder the more crowded they are, and the less there is to go round.
+fn Tray.scramble(self, pace: Pace) -> Scramble {
+  appetite = @appetite(pace)
+  shortage = if @leaves < appetite { 100 - @leaves * 100 / appetite } else { 0 }
+  min(5 + max(@crowding() - 100, 0) / 2 + shortage, 80)
+}
+
+// A worm's pull on the leaves. Its share is in proportion to this.
+fn pull(worm: Worm, pace: Pace, scramble: Scramble) -> Size {
+  worm.appetite(pace) * (100 + scramble * (worm.vigor - 50) / 50)
+}
+
+// What each worm eats today, in the order of `worms`. The rest of the leaves are trampled.
+pub fn Tray.meals(self, pace: Pace) -> List<Leaf> {
+  claim result.size == @worms.size
+  claim result.sum() <= @leaves
+  claim every at, worm in @worms { result[at] <= worm.appetite(pace) }
+
+  // Molting worms eat nothing.
+  claim every at, worm in @worms {
+    if worm.stage is :molting(_, _) { result[at] == 0 }
+  }
+
+  scramble = @scramble(pace)
+  var meals = List<Leaf>(), leaves_left = @leaves
+  var pull_left = @worms.sum(worm => pull(worm, pace, scramble))
+  for worm in @worms {
+    own_pull = pull(worm, pace, scramble)
+    share = if own_pull == 0 { 0 } else { leaves_left * own_pull / pull_left }
+    meals.push(min(share, worm.appetite(pace)))
+    leaves_left -= share
+    pull_left -= own_pull
+  }
+
+  meals
+}
+
+// A worm that has left its tray, by dying or as a cocoon.
+pub data Departure { batch: Size, fate: Fate }
+
+pub data TrayDay { eaten: Leaf, departures: List<Departure> }
+
+// Lets the worms eat and live for a day, and then clears out the litter, the dead and the cocoons.
+pub fn Tray.pass_day(edit self, temperature: Degrees) -> TrayDay {
+  claim @worms.size + result.departures.size == (old @worms).size
+  claim result.eaten <= old @leaves and @leaves == 0
+
+  var departures = List<Departure>(), staying = List<Worm>()
+  meals = @meals(pace_at(temperature))
+  for worm in @worms_after(meals, temperature) {
+    if worm.fate() is some(fate) {
+      departures.push(Departure { batch: worm.batch, fate })
+    } else {
+      staying.push(worm)
+    }
+  }
+
+  self = Tray { worms: staying }
+  TrayDay { eaten: meals.sum(), departures }
+}
+
+fn Tray.worms_after(self, meals: [Leaf], temperature: Degrees) -> List<Worm> {
+  require meals.size == @worms.size
+
+  claim result.size == @worms.size
+  claim every at, worm in @worms { body(result[at].stage) == body(worm.stage) + meals[at] }
+
+  conditions = Conditions { temperature, crowding: @crowding(), has_leaves: @leaves > 0 }
+  List.filled_by(@worms.size, at => @worms[at].after_day(meals[at], conditions))
+}
+
+// Newly hatched worms. Stepping by 37 mixes the weak with the strong all through the list, so any
+// part of it that's moved to another tray is a fair sample.
+pub fn hatchlings(batch: Size, count: Size) -> List<Worm> {
+  claim result.size == count
+
+  List.filled_by(count, at => Worm { batch, vigor: at * 37 % 101 })
+}
