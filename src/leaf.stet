@@ -2,3 +2,37 @@
 
 // In milligrams, since a hatchling eats only a few of them in a day.
 pub type Leaf = Size
+
+pub const gram = 1_000
+pub const kilogram = 1_000_000
+
+// Divides an amount in proportion to the weights, with nothing lost to rounding.
+pub fn divide(amount: Leaf, weights: [Size]) -> List<Leaf> {
+  claim result.size == weights.size
+  claim result.sum() == if weights.sum() == 0 { 0 } else { amount }
+  claim if amount <= weights.sum() {
+    every at, weight in weights { result[at] <= weight }
+  }
+
+  var shares = List<Leaf>(), amount_left = amount, weight_left = weights.sum(weight => Int(weight))
+  for at, weight in weights {
+    invariant weight_left == weights[at..].sum() and shares.sum() + amount_left == amount
+    invariant if weight_left == 0 {
+      amount_left == if weights.sum() == 0 { amount } else { 0 }
+    }
+
+    invariant if amount <= weights.sum() {
+      amount_left <= weight_left and every done in 0..at { shares[done] <= weights[done] }
+    }
+
+    share = if weight == 0 { 0 } else { amount_left * weight / weight_left }
+    shares.push(share)
+    amount_left -= share
+    weight_left -= weight
+  }
+
+  shares
+}
+
+expect divide(10, [1, 0, 1, 1]) == [3, 0, 3, 4]
+expect divide(10, [0, 0]) == [0, 0]

@@ -1,5 +1,5 @@
 // One tray of worms, and how they share the leaves on it.
-import ./leaf { Leaf }
+import ./leaf { Leaf, divide }
 import ./worm { Conditions, Degrees, Fate, Pace, Worm, body, pace_at }
 
 pub data Tray {
@@ -52,17 +52,8 @@ pub fn Tray.meals(self, pace: Pace) -> List<Leaf> {
   }
 
   scramble = @scramble(pace)
-  var meals = List<Leaf>(), leaves_left = @leaves
-  var pull_left = @worms.sum(worm => pull(worm, pace, scramble))
-  for worm in @worms {
-    own_pull = pull(worm, pace, scramble)
-    share = if own_pull == 0 { 0 } else { leaves_left * own_pull / pull_left }
-    meals.push(min(share, worm.appetite(pace)))
-    leaves_left -= share
-    pull_left -= own_pull
-  }
-
-  meals
+  shares = divide(@leaves, @worms.map(worm => pull(worm, pace, scramble)))
+  List.filled_by(@worms.size, at => min(shares[at], @worms[at].appetite(pace)))
 }
 
 // A worm that has left its tray, by dying or as a cocoon.

@@ -1,0 +1,129 @@
+// The mulberry trees, which are the only source of leaves.
+import ./leaf { Leaf, divide, kilogram }
+
+pub type Percent = Int where 0 <= it <= 100
+
+// A tree's reserves, in thousandths. It dies when they run out.
+pub type Roots = Int where 0 <= it <= 1000
+
+type Crown = Int where kilogram <= it <= 40 * kilogram
+
+pub data Tree {
+  crown: Crown,  // what it carries in full leaf
+  leaves: Leaf,
+  roots: Roots,
+} where leaves <= crown
+
+// A tree lives off its roots below the first of these covers, and feeds them from the second.
+pub const draining_below = 35
+pub const thriving_from = 50
+
+pub fn Tree.is_alive(self) -> Bool { @roots > 0 }
+
+pub fn Tree.cover(self) -> Percent { @leaves * 100 / @crown }
+
+// What can be picked while leaving `keep` percent of a full crown.
+pub fn Tree.spare(self, keep: Percent) -> Leaf { max(@leaves - (@crown * keep).ceil_div(100), 0) }
+
+// Leaves make leaves, until they shade each other: growth is quickest at half a crown. A bare tree
+// has only its buds.
+pub fn Tree.growth(self, season: Percent) -> Leaf {
+  claim result <= @crown - @leaves
+
+  gap = @crown - @leaves
+  at_best = (20 * min(@leaves, gap) + gap) / 450
+  at_best * (@roots * season) / 100_000
+}
+
+pub fn Tree.after_day(self, season: Percent) -> Tree {
+  claim result.crown == @crown
+  claim if not @is_alive() { result.roots == 0 and result.leaves == 0 }
+
+  // A tree that keeps half its leaves is safe.
+  claim if @is_alive() and 2 * @leaves >= @crown {
+    result.roots >= @roots and result.leaves >= @leaves
+  }
+
+  cover = @cover()
+  change = if cover >= thriving_from { 3 } else { -max(draining_below - cover, 0).ceil_div(3) }
+  roots = @roots_after(change)
+  Tree { ..self, roots, leaves: if roots == 0 { 0 } else { @leaves + @growth(season) } }
+}
+
+// The leaves that are left in autumn feed the roots, and the roots make next spring's leaves.
+pub fn Tree.after_winter(self) -> Tree {
+  claim if 2 * @leaves >= @crown { result.roots >= @roots }
+  claim if not @is_alive() { result.roots == 0 and result.leaves == 0 }
+
+  in_spring(@crown, @roots_after(4 * (@cover() - thriving_from)))
+}
+
+fn Tree.roots_after(self, change: Int) -> Roots {
+  if @is_alive() { (@roots + change).clamp(0, 1000) } else { 0 }
+}
+
+fn in_spring(crown: Crown, roots: Roots) -> Tree {
+  cover = if roots == 0 { 0 } else { draining_below + roots / 50 }
+  Tree { crown, roots, leaves: (crown * cover).ceil_div(100) }
+}
+
+// Of two trees that differ only in what was left on them, the leafier is never the worse off.
+pub proof fn leaving_more_never_hurts(less: Tree, more: Tree, season: Percent) {
+  require less.crown == more.crown, less.roots == more.roots, less.leaves <= more.leaves
+
+  claim less.after_day(season).roots <= more.after_day(season).roots
+  claim less.after_day(season).leaves <= more.after_day(season).leaves
+  claim less.after_winter().roots <= more.after_winter().roots
+  claim less.after_winter().leaves <= more.after_winter().leaves
+}
+
+pub const tree_count = 8
+pub type TreeId = Int where 0 <= it < tree_count
+
+pub type Grove { pub readonly trees: List<Tree> } where trees.size == tree_count
+
+pub fn Grove.new() -> Grove {
+  crowns = [40, 32, 28, 24, 24, 20, 18, 14]
+  Grove { trees: crowns.map(kilograms => in_spring(kilograms * kilogram, 850)) }
+}
+
+pub fn Grove.leaves(self) -> Leaf { @trees.sum(tree => tree.leaves) }
+
+pub fn Grove.spare(self, keep: Percent) -> Leaf { @trees.sum(tree => tree.spare(keep)) }
+
+pub fn Grove.health(self) -> Percent { @trees.sum(tree => tree.roots) / (10 * tree_count) }
+
+pub fn Grove.dead_trees(self) -> Size { @trees.count(tree => not tree.is_alive()) }
+
+// Picks from one tree, down to its bare branches if that's what it takes. Returns what was picked.
+pub fn Grove.pick_tree(edit self, id: TreeId, wanted: Leaf) -> Leaf {
+  claim result == min(wanted, (old @trees)[id].leaves)
+  claim @trees[id].leaves == (old @trees)[id].leaves - result
+  claim @leaves() == (old self).leaves() - result
+
+  picked = min(wanted, @trees[id].leaves)
+  @trees[id].leaves -= picked
+  picked
+}
+
+// Picks from every tree in proportion to what it can spare. Returns what was picked.
+pub fn Grove.pick_evenly(edit self, wanted: Leaf, keep: Percent) -> Leaf {
+  claim result == min(wanted, (old self).spare(keep))
+  claim @leaves() == (old self).leaves() - result
+
+  // No tree that's picked is left with less than it was to keep.
+  claim every id, tree in @trees {
+    tree.leaves == (old @trees)[id].leaves or 100 * tree.leaves >= keep * tree.crown
+  }
+
+  picked = min(wanted, @spare(keep))
+  shares = divide(picked, @trees.map(tree => tree.spare(keep)))
+  for id in 0..tree_count { @trees[id].leaves -= shares[id] }
+  picked
+}
+
+pub fn Grove.pass_day(edit self, season: Percent) {
+  @trees = @trees.map(tree => tree.after_day(season))
+}
+
+pub fn Grove.pass_winter(edit self) { @trees = @trees.map(tree => tree.after_winter()) }
