@@ -1,6 +1,6 @@
 // One tray of worms, and how they share the leaves on it.
 import ./leaf { Leaf, divide }
-import ./worm { Conditions, Degrees, Fate, Pace, Worm, body, pace_at }
+import ./worm { Conditions, Degrees, Fate, Pace, Phase, Worm, body, pace_at }
 
 pub data Tray {
   worms: List<Worm> = [],
@@ -54,6 +54,32 @@ pub fn Tray.meals(self, pace: Pace) -> List<Leaf> {
   scramble = @scramble(pace)
   shares = divide(@leaves, @worms.map(worm => pull(worm, pace, scramble)))
   List.filled_by(@worms.size, at => min(shares[at], @worms[at].appetite(pace)))
+}
+
+// The phases that its worms are in, youngest first.
+pub fn Tray.phases(self) -> List<Phase> {
+  Set.of(@worms.map(worm => worm.phase())).keys().sorted_by(phase => phase.order())
+}
+
+// True if feeding the tray would smother some worms, and not feeding it would starve others.
+pub fn Tray.is_out_of_step(self) -> Bool {
+  @worms.any(worm => worm.is_molting()) and @worms.any(worm => worm.is_feeding())
+}
+
+// Gathers the worms that sorting would move at the end of the list, and returns how many there are.
+// They're the molting ones if others are feeding, and otherwise those that are furthest ahead.
+pub fn Tray.put_odd_ones_last(edit self) -> Size {
+  claim is_permutation(@worms, old @worms) and @leaves == old @leaves
+  claim result <= @worms.size
+
+  is_out_of_step = @is_out_of_step()
+  leading = @phases().last() else return 0
+  @worms.sort_by(worm => is_odd_one(worm, is_out_of_step, leading))
+  @worms.count(worm => is_odd_one(worm, is_out_of_step, leading))
+}
+
+fn is_odd_one(worm: Worm, is_out_of_step: Bool, leading: Phase) -> Bool {
+  if is_out_of_step { worm.is_molting() } else { worm.phase() == leading }
 }
 
 // A worm that has left its tray, by dying or as a cocoon.

@@ -68,6 +68,26 @@ pub fn Worm.is_feeding(self) -> Bool { @stage is :feeding(_, _) }
 
 pub fn Worm.is_molting(self) -> Bool { @stage is :molting(_, _) }
 
+// As much of a stage as a keeper can tell by looking.
+pub type Phase = feeding(Instar) | molting(Instar) | spinning
+
+pub fn Worm.phase(self) -> Phase {
+  match @stage {
+    :feeding(instar, _) => :feeding(instar)
+    :molting(instar, _) => :molting(instar)
+    :spinning(_) | :cocoon => :spinning
+  }
+}
+
+// A later phase has a higher number.
+pub fn Phase.order(self) -> Int {
+  match self {
+    :molting(instar) => 2 * Int(instar)
+    :feeding(instar) => 2 * Int(instar) + 1
+    :spinning => 2 * Instar.all.size
+  }
+}
+
 // The most that it would eat in a day at this pace.
 pub fn Worm.appetite(self, pace: Pace) -> Leaf {
   claim if not @is_feeding() or pace == 0 { result == 0 }

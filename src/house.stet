@@ -1,0 +1,112 @@
+// All of the trays, and the basket of picked leaves that feeds them.
+import ./leaf { Leaf }
+import ./room { TrayId, tray_count }
+import ./tray { Tray, TrayDay }
+import ./worm { Degrees, Worm }
+
+pub type House { pub readonly trays: List<Tray>, pub readonly basket: Leaf }
+  where trays.size == tray_count
+
+pub fn House.new() -> House { House { trays: List.filled(tray_count, Tray {}), basket: 0 } }
+
+// How many worms are exactly like this one, in age, stage, hunger and all else.
+pub spec fn House.census(self, worm: Worm) -> Int {
+  @trays.sum(tray => tray.worms.count(each => each == worm))
+}
+
+pub spec fn same_worms(before: House, after: House) -> Bool {
+  every worm: Worm { after.census(worm) == before.census(worm) }
+}
+
+pub spec fn House.population(self) -> Int { @trays.sum(tray => tray.worms.size) }
+
+// All the leaf that has been picked and not yet eaten.
+pub spec fn House.leaves(self) -> Int { @basket + @trays.sum(tray => tray.leaves) }
+
+pub fn House.is_vacant(self, id: TrayId) -> Bool { @trays[id].worms.is_empty() }
+
+pub fn House.stock(edit self, picked: Leaf) {
+  claim @leaves() == (old self).leaves() + picked and @trays == old @trays
+
+  @basket += picked
+}
+
+// Makes this the tray's feed for today, in place of any that it had, as far as the basket allows.
+pub fn House.lay(edit self, id: TrayId, wanted: Leaf) {
+  claim @leaves() == (old self).leaves() and same_worms(old self, self)
+
+  available = @basket + @trays[id].leaves
+  @trays[id].leaves = min(wanted, available)
+  @basket = available - @trays[id].leaves
+}
+
+pub fn House.add_worms(edit self, id: TrayId, take worms: List<Worm>) {
+  claim @population() == (old self).population() + (old worms).size
+
+  @trays[id].worms.append(worms)
+}
+
+// Empties a tray, and returns the worms that were in it.
+pub fn House.remove_worms(edit self, id: TrayId) -> List<Worm> {
+  claim @population() == (old self).population() - result.size
+  claim @leaves() == (old self).leaves()
+
+  @lay(id, 0)
+  replace(edit @trays[id].worms, [])
+}
+
+// Puts all of one tray's worms in with another's.
+pub fn House.merge(edit self, from: TrayId, to: TrayId) {
+  require from != to
+
+  claim same_worms(old self, self) and @leaves() == (old self).leaves()
+  claim @is_vacant(from) and @trays[to].worms == (old @trays)[to].worms + (old @trays)[from].worms
+
+  @move_last(@trays[from].worms.size, from, to)
+}
+
+// Shares a tray's worms equally between itself and the others.
+pub fn House.split(edit self, from: TrayId, others: [TrayId]) {
+  require not others.has(from)
+
+  claim same_worms(old self, self) and @leaves() == (old self).leaves()
+
+  for done, to in others {
+    invariant same_worms(old self, self) and @leaves() == (old self).leaves()
+
+    @move_last(@trays[from].worms.size / (others.size + 1 - done), from, to)
+  }
+}
+
+// Moves the worms that are out of step with the rest to another tray.
+pub fn House.sort(edit self, from: TrayId, to: TrayId) {
+  require from != to
+
+  claim same_worms(old self, self) and @leaves() == (old self).leaves()
+
+  count = @trays[from].put_odd_ones_last()
+  @move_last(count, from, to)
+}
+
+// The only way that a worm changes trays. Any leaves on either tray are shaken back into the
+// basket, since they were measured out for other mouths.
+fn House.move_last(edit self, count: Size, from: TrayId, to: TrayId) {
+  require from != to, count <= @trays[from].worms.size
+
+  claim same_worms(old self, self) and @leaves() == (old self).leaves()
+
+  @lay(from, 0)
+  @lay(to, 0)
+  moved = @trays[from].worms.split_off(@trays[from].worms.size - count)
+  @trays[to].worms.append(moved)
+}
+
+// A quarter of what's left in the basket wilts each night.
+pub fn House.wilt(edit self) { @basket = @basket * 3 / 4 }
+
+pub fn House.pass_day(edit self, id: TrayId, temperature: Degrees) -> TrayDay {
+  claim @population() + result.departures.size == (old self).population()
+  claim @leaves() + result.eaten <= (old self).leaves()
+
+  @trays[id].pass_day(temperature)
+}

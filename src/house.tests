@@ -1,0 +1,54 @@
+import ./tray { hatchlings }
+import ./worm { Stage }
+
+fn House.put(edit self, id: TrayId, count: Size, stage: Stage) {
+  @add_worms(id, hatchlings(0, count).map(worm => Worm { ..worm, stage }))
+}
+
+fn House.sizes(self) -> List<Int> { @trays[..4].map(tray => tray.worms.size) }
+
+test "a split is as even as it can be, and merging undoes it" {
+  var house = House.new()
+  house.put(0, 1001, :feeding(:third, 5))
+  house.split(0, [2, 3])
+  expect house.sizes() == [334, 0, 333, 334]
+
+  house.merge(3, 0)
+  house.merge(2, 0)
+  expect house.trays[0].worms
+    == hatchlings(0, 1001).map(worm => Worm { ..worm, stage: :feeding(:third, 5) })
+}
+
+test "sorting lifts the molting worms away from those ahead of them and behind them" {
+  var house = House.new()
+  house.put(0, 5, :feeding(:third, 0))
+  house.put(0, 7, :molting(:third, 100))
+  house.put(0, 11, :feeding(:second, 90))
+  house.sort(0, 1)
+  expect house.sizes() == [16, 7, 0, 0]
+  expect house.trays[1].phases() == [:molting(:third)]
+
+  house.sort(0, 2)
+  expect house.sizes() == [11, 7, 5, 0]
+  expect house.trays[2].phases() == [:feeding(:third)]
+}
+
+test "a tray's feed comes out of the basket, and goes back when its worms are moved" {
+  var house = House.new()
+  house.put(0, 10, :feeding(:first, 0))
+  house.stock(1000)
+  house.lay(0, 300)
+  house.lay(0, 400)
+  house.lay(1, 900)
+  expect (house.trays[0].leaves, house.trays[1].leaves, house.basket) == (400, 600, 0)
+
+  house.merge(0, 1)
+  expect house.basket == 1000
+}
+
+test "leaves wilt in the basket" {
+  var house = House.new()
+  house.stock(1000)
+  house.wilt()
+  expect house.basket == 750
+}
