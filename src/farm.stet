@@ -1,0 +1,154 @@
+// The whole state of a game, and what the keeper can do in a day. It uses no ports.
+import ./batch { Batch, spoon_price }
+import ./calendar { Day }
+import ./grove { Grove, Percent, TreeId }
+import ./house { House, same_worms }
+import ./leaf { Leaf, divide, kilogram }
+import ./room { Climate, Room, Setting, TrayId, all_trays, room_of }
+import ./weather { Weather, weather_on }
+import ./worm { Degrees, pace_at }
+
+pub type Farm {
+  pub readonly seed: u64,
+  pub readonly year: Size = 1,
+  pub readonly day: Day = 0,
+  pub readonly purse: Size = 3_000,  // in coppers
+  pub readonly grove: Grove,
+  pub readonly house: House,
+  pub readonly batches: List<Batch> = [],  // A worm's `batch` is an index into this.
+  // how much of each crown is left by picking from the whole grove
+  pub readonly keep: Percent = 50,
+  stoves: Map<Room, Setting> = Map(),
+  picked_today: Leaf = 0,
+  fed_by_hand: Set<TrayId> = Set(),  // trays whose feed for today the keeper has chosen
+}
+
+pub fn Farm.new(seed: u64) -> Farm { Farm { seed, grove: Grove.new(), house: House.new() } }
+
+// Why an action can't be done. One that's refused changes nothing.
+pub type Refusal =
+  | cannot_afford
+  | date_has_passed
+  | not_on_order
+  | hands_full
+  | nothing_to_spare
+  | tree_is_bare(TreeId)
+  | tray_is_empty(TrayId)
+
+pub fn Farm.weather(self, day: Day) -> Weather { weather_on(@seed, @year, day) }
+
+pub fn Farm.order_eggs(edit self, spoons: Size, hatch_day: Day) {
+  claim fails == (hatch_day <= old @day or spoons * spoon_price > old @purse)
+  claim if fails { identical(self, old self) } else { @purse == old @purse - spoons * spoon_price }
+
+  if hatch_day <= @day { fail Refusal.date_has_passed }
+  if spoons > @purse / spoon_price { fail Refusal.cannot_afford }
+  @purse -= spoons * spoon_price
+  @batches.push(Batch.new(spoons, @year, hatch_day))
+}
+
+pub fn Farm.cancel_eggs(edit self, index: Size) {
+  claim if fails { identical(self, old self) }
+
+  if @batches.get(index)?.status != :ordered { fail Refusal.not_on_order }
+  @batches[index].cancel()
+  @purse += @batches[index].cost()
+}
+
+pub fn Farm.stove(self, room: Room) -> Setting? { @stoves.get(room) }
+
+pub fn Farm.set_stove(edit self, room: Room, setting: Setting?) {
+  if setting is some(degrees) { @stoves[room] = degrees } else { _ = @stoves.swap_remove(room) }
+}
+
+pub fn Farm.is_in_use(self, room: Room) -> Bool { room.trays().any(id => not @house.is_vacant(id)) }
+
+// Today in each room, in the order of `Room.all`. A stove is only lit in a room that has worms, and
+// if money is short then the earlier rooms get it.
+pub fn Farm.climates(self) -> List<Climate> {
+  claim result.sum(climate => climate.cost) <= @purse
+
+  outside = @weather(@day).temperature
+  var climates = List<Climate>(), money = @purse
+  for room in Room.all {
+    climate = room.climate(outside, if @is_in_use(room) { @stove(room) } else { none }, money)
+    money -= climate.cost
+    climates.push(climate)
+  }
+
+  climates
+}
+
+pub fn Farm.temperature(self, id: TrayId) -> Degrees { @climates()[Int(room_of(id))].temperature }
+
+pub fn Farm.ration(self, id: TrayId) -> Leaf { @house.trays[id].ration(pace_at(@temperature(id))) }
+
+// How much one person can pick in a day.
+pub const dry_day_picking = 20 * kilogram
+pub const wet_day_picking = 8 * kilogram
+
+pub fn Farm.picking_left(self) -> Leaf {
+  limit = if @weather(@day).is_wet { wet_day_picking } else { dry_day_picking }
+  limit - @picked_today
+}
+
+pub fn Farm.set_keep(edit self, keep: Percent) { @keep = keep }
+
+// Picks up to `wanted` from one tree, or else from what the whole grove can spare. Returns what was
+// picked.
+pub fn Farm.pick(edit self, wanted: Leaf, tree: TreeId?) -> Leaf {
+  claim if fails { identical(self, old self) }
+
+  // What reaches the house is just what left the trees.
+  claim if succeeds {
+    @house.leaves() == (old @house).leaves() + result
+      and @grove.leaves() == (old @grove).leaves() - result
+  }
+
+  amount = min(wanted, @picking_left())
+  if @picking_left() == 0 { fail Refusal.hands_full }
+  picked = if tree is some(id) {
+    if @grove.trees[id].leaves == 0 { fail Refusal.tree_is_bare(id) }
+    @grove.pick_tree(id, amount)
+  } else {
+    if @grove.spare(@keep) == 0 { fail Refusal.nothing_to_spare }
+    @grove.pick_evenly(amount, @keep)
+  }
+
+  @picked_today += picked
+  @house.stock(picked)
+  picked
+}
+
+// The trays that get an ordinary ration today, which is all but those that were fed by hand.
+fn Farm.rationed_trays(self) -> List<TrayId> { all_trays().filter(id => not @fed_by_hand.has(id)) }
+
+fn Farm.leaves_for_rations(self) -> Leaf {
+  @house.basket + @rationed_trays().sum(id => @house.trays[id].leaves)
+}
+
+// What still has to be picked for today's rations.
+pub fn Farm.shortfall(self) -> Leaf {
+  max(@rationed_trays().sum(id => @ration(id)) - @leaves_for_rations(), 0)
+}
+
+// Lays the rations. If there isn't enough, every tray goes short in the same proportion.
+pub fn Farm.feed_rations(edit self) {
+  claim @house.leaves() == (old @house).leaves() and same_worms(old @house, @house)
+
+  trays = @rationed_trays()
+  rations = trays.map(id => @ration(id))
+  shares = divide(min(rations.sum(), @leaves_for_rations()), rations)
+  for id in trays { @house.lay(id, 0) }
+  for at, id in trays { @house.lay(id, shares[at]) }
+}
+
+// Gives one tray this much for today, or its ration, as far as the basket allows.
+pub fn Farm.feed_by_hand(edit self, id: TrayId, amount: Leaf?) {
+  claim if fails { identical(self, old self) }
+  claim @house.leaves() == (old @house).leaves() and same_worms(old @house, @house)
+
+  if @house.is_vacant(id) { fail Refusal.tray_is_empty(id) }
+  @house.lay(id, amount else @ration(id))
+  @fed_by_hand.add(id)
+}

@@ -1,0 +1,61 @@
+import ./tray { hatchlings }
+import ./worm { Stage, Worm }
+
+// A farm on 1 May with every stove at 25 degrees, and a spoonful of worms at this stage in each of
+// the trays.
+fn farm_with(trays: [TrayId], stage: Stage) -> Farm {
+  var farm = Farm.new(1)
+  for room in Room.all { farm.set_stove(room, 25) }
+  for id in trays {
+    var batch = Batch.new(1, 1, 0)
+    batch.hatch()
+    farm.house.add_worms(id, hatchlings(farm.batches.size, 1000)
+      .map(worm => Worm { ..worm, stage }))
+    farm.batches.push(batch)
+  }
+
+  farm
+}
+
+test "eggs are paid for when they're ordered, and refunded once if they're canceled" {
+  var farm = Farm.new(1)
+  expect farm.order_eggs(1, 0) fails :date_has_passed
+  expect farm.order_eggs(16, 1) fails :cannot_afford
+  farm.order_eggs(15, 1)
+  expect farm.purse == 0
+  farm.cancel_eggs(0)
+  expect farm.cancel_eggs(each(0, 1)) fails :not_on_order
+  expect farm.purse == 3000
+}
+
+test "only a room with worms in it burns charcoal" {
+  climates = farm_with([2], :feeding(:first, 0)).climates()
+  expect climates.map(climate => climate.cost > 0) == [false, true, false, false]
+  expect climates[1].temperature == 25
+}
+
+test "a day's picking is limited, and more so in the rain" (seed: u64) {
+  var farm = Farm.new(seed)
+  limit = if farm.weather(0).is_wet { 8 * kilogram } else { 20 * kilogram }
+  expect farm.pick(50 * kilogram, 0) == limit
+  expect farm.pick(1, 1) fails :hands_full
+}
+
+test "picking from the whole grove stops at the keep, but a named tree can be stripped" {
+  var farm = Farm.new(1)
+  expect farm.pick(5 * kilogram, none) == 4 * kilogram
+  expect farm.pick(1, none) fails :nothing_to_spare
+  expect farm.pick(9 * kilogram, 7) == 7 * kilogram
+  expect farm.pick(1, 7) fails :tree_is_bare(7)
+}
+
+test "a shortage is shared among the trays that weren't fed by hand" {
+  var farm = farm_with([2, 3, 4], :feeding(:fourth, 0))
+  expect farm.shortfall() == 3_375_000
+  _ = farm.pick(2 * kilogram, none)
+  farm.feed_by_hand(2, kilogram)
+  farm.feed_rations()
+  expect farm.house.trays[2..5].map(tray => tray.leaves) == [1_000_000, 500_000, 500_000]
+  expect farm.shortfall() == 1_250_000
+  expect farm.feed_by_hand(5, none) fails :tray_is_empty(5)
+}
