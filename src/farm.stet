@@ -1,4 +1,6 @@
 // The whole state of a game, and what the keeper can do in a day. It uses no ports.
+part rearranging
+
 import ./batch { Batch, spoon_price }
 import ./calendar { Day }
 import ./grove { Grove, Percent, TreeId }
@@ -34,6 +36,10 @@ pub type Refusal =
   | nothing_to_spare
   | tree_is_bare(TreeId)
   | tray_is_empty(TrayId)
+  | tray_is_taken(TrayId)
+  | same_tray
+  | no_empty_tray
+  | nothing_to_sort(TrayId)
 
 pub fn Farm.weather(self, day: Day) -> Weather { weather_on(@seed, @year, day) }
 

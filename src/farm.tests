@@ -59,3 +59,39 @@ test "a shortage is shared among the trays that weren't fed by hand" {
   expect farm.shortfall() == 1_250_000
   expect farm.feed_by_hand(5, none) fails :tray_is_empty(5)
 }
+
+test "a crowded tray is split onto just enough empty ones, the nearest first" {
+  var farm = farm_with([0, 2], :feeding(:fifth, 0))
+  _ = farm.merge(2, :tray(0))
+  others = farm.trays_to_split_onto(0, none)
+  expect others == [1, 2, 3]
+  expect farm.trays_to_split_onto(0, :cellar) == [10, 11]
+  farm.split(0, others)
+  expect farm.house.trays[..4].all(tray => tray.worms.size == 500)
+}
+
+test "worms aren't moved from nowhere, to nowhere or onto their own tray" {
+  var farm = farm_with([0, 1], :feeding(:first, 0))
+  expect farm.merge(2, :anywhere) fails :tray_is_empty(2)
+  expect farm.merge(0, :tray(0)) fails :same_tray
+  expect farm.merge(0, :room(:nursery)) fails :no_empty_tray
+  expect farm.split(0, [2, 2]) fails :same_tray
+  expect farm.split(0, [2, 1]) fails :tray_is_taken(1)
+  expect farm.sort(0, :anywhere) fails :nothing_to_sort(0)
+}
+
+test "a tray that was told to fast gets a ration again once it's rearranged" {
+  var farm = farm_with([0], :feeding(:fourth, 0))
+  farm.feed_by_hand(0, 0)
+  expect farm.shortfall() == 0
+  farm.split(0, [1])
+  expect farm.shortfall() == 1_125_000
+}
+
+test "worms that are given away are counted against their own batches" {
+  var farm = farm_with([0, 1], :feeding(:first, 0))
+  farm.split(1, [2])
+  _ = farm.merge(2, :tray(0))
+  expect farm.give_away(0) == 1500
+  expect farm.batches.map(batch => (batch.living, batch.given_away)) == [(0, 1000), (500, 500)]
+}

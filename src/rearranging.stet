@@ -1,0 +1,87 @@
+// Moving worms between trays.
+part of farm
+
+// Where worms are to go. A room, or anywhere, means an empty tray there.
+pub type Place = tray(TrayId) | room(Room) | anywhere
+
+// The empty trays in a room, or else in the whole house, beginning with those beside `from`. The
+// hall comes next, since it has the most space and the steadiest temperature.
+fn Farm.vacancies(self, from: TrayId, room: Room?) -> List<TrayId> {
+  all_trays()
+    .filter(id => @house.is_vacant(id) and (room is none or room == room_of(id)))
+    .sorted_by(id => (room_of(id) != room_of(from), room_of(id) != :hall))
+}
+
+fn Farm.destination(self, from: TrayId, place: Place) -> TrayId {
+  claim if succeeds { result != from }
+
+  if @house.is_vacant(from) { fail Refusal.tray_is_empty(from) }
+  to = match place {
+    :tray(id) => id
+    :room(room) => @vacancies(from, room).first() else fail Refusal.no_empty_tray
+    :anywhere => @vacancies(from, none).first() else fail Refusal.no_empty_tray
+  }
+
+  if to == from { fail Refusal.same_tray }
+  to
+}
+
+// Returns the tray that the worms went to.
+pub fn Farm.merge(edit self, from: TrayId, place: Place) -> TrayId {
+  claim same_worms(old @house, @house) and @house.leaves() == (old @house).leaves()
+  claim if fails { identical(self, old self) }
+
+  to = @destination(from, place)
+  @house.merge(from, to)
+  @forget_feed([from, to])
+  to
+}
+
+// Returns the tray that the odd ones went to.
+pub fn Farm.sort(edit self, from: TrayId, place: Place) -> TrayId {
+  claim same_worms(old @house, @house) and @house.leaves() == (old @house).leaves()
+  claim if fails { identical(self, old self) }
+
+  to = @destination(from, place)
+  if @house.trays[from].phases().size == 1 { fail Refusal.nothing_to_sort(from) }
+  @house.sort(from, to)
+  @forget_feed([from, to])
+  to
+}
+
+// The empty trays that it would take to relieve a tray's crowding, or as many as there are. A tray
+// that isn't crowded gets one.
+pub fn Farm.trays_to_split_onto(self, from: TrayId, room: Room?) -> List<TrayId> {
+  needed = max(@house.trays[from].crowding().ceil_div(100) - 1, 1)
+  copy @vacancies(from, room).first_items(needed)
+}
+
+pub fn Farm.split(edit self, from: TrayId, others: [TrayId]) {
+  claim same_worms(old @house, @house) and @house.leaves() == (old @house).leaves()
+  claim if fails { identical(self, old self) }
+
+  if @house.is_vacant(from) { fail Refusal.tray_is_empty(from) }
+  if others.is_empty() { fail Refusal.no_empty_tray }
+  if others.has(from) or Set.of(others).size < others.size { fail Refusal.same_tray }
+  if others.first_where(id => not @house.is_vacant(id)) is some(id) {
+    fail Refusal.tray_is_taken(id)
+  }
+
+  @house.split(from, others)
+  @forget_feed([from])
+  @forget_feed(others)
+}
+
+// Gives a tray's worms to a neighbor, for nothing. Returns how many there were.
+pub fn Farm.give_away(edit self, id: TrayId) -> Size {
+  claim if fails { identical(self, old self) }
+
+  if @house.is_vacant(id) { fail Refusal.tray_is_empty(id) }
+  worms = @house.remove_worms(id)
+  for worm in worms { @batches[worm.batch].give_one_away() }
+  @forget_feed([id])
+  worms.size
+}
+
+// Rearranging puts the trays' leaves back in the basket, so they're due a ration again.
+fn Farm.forget_feed(edit self, trays: [TrayId]) { @fed_by_hand.retain(id => not trays.has(id)) }
