@@ -1,14 +1,15 @@
 // The whole state of a game, and what the keeper can do in a day. It uses no ports.
-part rearranging
+part night, rearranging
 
 import ./batch { Batch, spoon_price }
-import ./calendar { Day }
+import ./calendar { Day, last_day, month_of }
 import ./grove { Grove, Percent, TreeId }
 import ./house { House, same_worms }
 import ./leaf { Leaf, divide, kilogram }
 import ./room { Climate, Room, Setting, TrayId, all_trays, room_of }
+import ./tray { hatchlings }
 import ./weather { Weather, weather_on }
-import ./worm { Degrees, pace_at }
+import ./worm { Degrees, Fate, pace_at }
 
 pub type Farm {
   pub readonly seed: u64,

@@ -95,3 +95,54 @@ test "worms that are given away are counted against their own batches" {
   expect farm.give_away(0) == 1500
   expect farm.batches.map(batch => (batch.living, batch.given_away)) == [(0, 1000), (500, 500)]
 }
+
+fn Farm.tend(edit self) -> Night {
+  _ = @pick(@shortfall(), none) catch _ { 0 }
+  @feed_rations()
+  @pass_night()
+}
+
+test "eggs hatch on the morning that was chosen, each batch in a tray of its own" {
+  var farm = Farm.new(1)
+  farm.order_eggs(2, 2)
+  farm.order_eggs(1, 2)
+  expect farm.pass_night().events == []
+  expect farm.pass_night().events == [:hatched(0, 0), :hatched(1, 1)]
+  expect farm.house.trays[..3].map(tray => tray.worms.size) == [2000, 1000, 0]
+}
+
+test "eggs still hatch when every tray is taken" {
+  var farm = farm_with(all_trays(), :feeding(:first, 0))
+  farm.order_eggs(1, 1)
+  expect farm.tend().events == [:hatched(12, 0)]
+}
+
+test "a well-kept spoonful is sold for 5,000 coppers after 31 days" {
+  var farm = farm_with([2], :feeding(:first, 0)), charcoal = 0, eaten = 0
+  farm.split(2, [3])
+  while farm.batches[0].status != :sold {
+    night = farm.tend()
+    charcoal += night.charcoal
+    eaten += night.trays.sum(note => note.eaten)
+  }
+
+  expect (farm.day, eaten, farm.purse) == (31, 30_462_000, 3000 - charcoal + 5000)
+}
+
+test "with no money the stoves go out, and the worms slow down" {
+  var farm = farm_with([2], :feeding(:third, 0))
+  farm.purse = 0
+  night = farm.tend()
+  expect night.charcoal == 0 and night.trays[0].eaten < 200_000
+}
+
+test "a tree that's stripped every day dies, and that's reported once" {
+  var farm = Farm.new(1), events = List<Event>()
+  for _ in 0..100 {
+    _ = farm.pick(20 * kilogram, 7) catch _ { 0 }
+    events.append(farm.pass_night().events)
+  }
+
+  expect events == [:tree_died(7)]
+  expect farm.grove.trees[7].leaves == 0
+}
