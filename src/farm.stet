@@ -1,5 +1,5 @@
 // The whole state of a game, and what the keeper can do in a day. It uses no ports.
-part night, rearranging
+part night, rearranging, winter
 
 import ./batch { Batch, spoon_price }
 import ./calendar { Day, last_day, month_of }
@@ -16,6 +16,7 @@ pub type Farm {
   pub readonly year: Size = 1,
   pub readonly day: Day = 0,
   pub readonly purse: Size = 3_000,  // in coppers
+  pub readonly standing: Standing = :renting,
   pub readonly grove: Grove,
   pub readonly house: House,
   pub readonly batches: List<Batch> = [],  // A worm's `batch` is an index into this.

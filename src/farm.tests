@@ -146,3 +146,41 @@ test "a tree that's stripped every day dies, and that's reported once" {
   expect events == [:tree_died(7)]
   expect farm.grove.trees[7].leaves == 0
 }
+
+fn farm_on_last_day(purse: Size) -> Farm { Farm { ..Farm.new(1), day: last_day, purse } }
+
+test "the landlord takes the rent, sells the house or turns you out" {
+  (purse, standing, left) = each(
+    (rent - 1, Standing.evicted_for_rent, rent - 1),
+    (rent, Standing.renting, 0),
+    (house_price - 1, Standing.renting, house_price - 1 - rent),
+    (house_price, Standing.owner, 0),
+  )
+  var farm = farm_on_last_day(purse)
+  _ = farm.pass_night()
+  expect (farm.standing, farm.purse) == (standing, left)
+  expect (farm.year, farm.day) == if standing == :renting { (2, 0) } else { (1, last_day) }
+}
+
+test "money doesn't make up for a ruined grove" {
+  (stripped, standing) = each((3, Standing.renting), (4, Standing.evicted_for_trees))
+  var farm = farm_on_last_day(house_price)
+  for _ in 0..5 {
+    for id in 0..stripped { _ = farm.grove.pick_tree(id, 40 * kilogram) }
+    farm.grove.pass_winter()
+  }
+
+  for id in 0..8 { _ = farm.grove.pick_tree(id, 4 * kilogram) }
+  _ = farm.pass_night()
+  expect farm.standing == standing
+}
+
+test "when the season ends, a late batch's cocoons are sold and its stragglers are given away" {
+  var farm = Farm { ..farm_with([2], :feeding(:fifth, 0)), day: last_day, purse: 10_000 }
+  farm.set_stove(:hall, none)
+  farm.split(2, [3])
+  for _ in farm.house.remove_worms(3) { farm.batches[0].record(:spun(:fair)) }
+  [:sold(0), :season_ended(reckoning)] = farm.pass_night().events else panic("expected a sale")
+  expect (reckoning.unfinished_worms, reckoning.purse) == (500, 11_500)
+  expect all_trays().all(id => farm.house.is_vacant(id))
+}

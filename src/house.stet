@@ -104,6 +104,8 @@ fn House.move_last(edit self, count: Size, from: TrayId, to: TrayId) {
 // A quarter of what's left in the basket wilts each night.
 pub fn House.wilt(edit self) { @basket = @basket * 3 / 4 }
 
+pub fn House.empty_basket(edit self) { @basket = 0 }
+
 pub fn House.pass_day(edit self, id: TrayId, temperature: Degrees) -> TrayDay {
   claim @population() + result.departures.size == (old self).population()
   claim @leaves() + result.eaten <= (old self).leaves()

@@ -11,12 +11,12 @@ pub data TrayNote {
 }
 
 // Batches are given by their index.
-pub type Event = hatched(Size, TrayId) | sold(Size) | tree_died(TreeId)
+pub type Event = hatched(Size, TrayId) | sold(Size) | tree_died(TreeId) | season_ended(Reckoning)
 
 pub data Night { picked: Leaf, charcoal: Size, trays: List<TrayNote>, events: List<Event> }
 
 pub fn Farm.pass_night(edit self) -> Night {
-  require @day < last_day
+  require @standing == :renting
 
   picked = @picked_today
   climates = @climates()
@@ -27,8 +27,13 @@ pub fn Farm.pass_night(edit self) -> Night {
   @house.wilt()
   @picked_today = 0
   @fed_by_hand = Set()
-  @day += 1
-  events.append(@hatch_eggs())
+  if @day == last_day {
+    events.append(@end_season())
+  } else {
+    @day += 1
+    events.append(@hatch_eggs())
+  }
+
   Night { picked, charcoal, trays, events }
 }
 
@@ -51,6 +56,10 @@ fn Farm.rear_worms(edit self, climates: [Climate]) -> List<TrayNote> {
 fn Farm.grow_trees(edit self) -> List<Event> {
   before = copy @grove
   @grove.pass_day(month_of(@day).growth)
+  @trees_lost_since(before)
+}
+
+fn Farm.trees_lost_since(self, before: Grove) -> List<Event> {
   var deaths = List<Event>()
   for id, tree in @grove.trees {
     if before.trees[id].is_alive() and not tree.is_alive() { deaths.push(:tree_died(id)) }

@@ -77,6 +77,10 @@ pub fn Farm.give_away(edit self, id: TrayId) -> Size {
   claim if fails { identical(self, old self) }
 
   if @house.is_vacant(id) { fail Refusal.tray_is_empty(id) }
+  @clear_tray(id)
+}
+
+fn Farm.clear_tray(edit self, id: TrayId) -> Size {
   worms = @house.remove_worms(id)
   for worm in worms { @batches[worm.batch].give_one_away() }
   @forget_feed([id])
