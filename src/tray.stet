@@ -23,7 +23,9 @@ pub fn Tray.appetite(self, pace: Pace) -> Leaf { @worms.sum(worm => worm.appetit
 
 // A full day's feed. Leaves never fall quite evenly, so it takes an eighth more than the worms can
 // eat to satisfy the weakest, and that's only if the tray isn't crowded.
-pub fn Tray.ration(self, pace: Pace) -> Leaf { (@appetite(pace) * 9).ceil_div(8) }
+pub fn ration_for(appetite: Leaf) -> Leaf { (appetite * 9).ceil_div(8) }
+
+pub fn Tray.ration(self, pace: Pace) -> Leaf { ration_for(@appetite(pace)) }
 
 // How much more or less than a fair share the strongest and weakest worms get, as a percentage.
 type Scramble = Int where 5 <= it <= 80

@@ -1,0 +1,102 @@
+// Looks ahead at the leaves that the worms and the ordered eggs will need.
+import ./calendar { Day, date_text, last_day, month_of, season_days }
+import ./farm { Farm, dry_day_picking }
+import ./leaf { Leaf, kilogram }
+import ./tray { ration_for }
+import ./wording { Lines, columns, paragraph, weight }
+import ./worm { Conditions, Stage, Worm, pace_at }
+
+const assumed = Conditions { temperature: 25 }
+
+pub data Forecast {
+  rations: List<Leaf>,  // for each day of the season
+  unfinished: Size,     // worms that won't be cocoons when it ends
+}
+
+// What would happen if every worm were fully fed at 25 degrees from today on.
+pub fn forecast(farm: Farm) -> Forecast {
+  // Worms that start from the same stage on the same day will eat alike.
+  var groups = Map<(Day, Stage), Int>()
+  for tray in farm.house.trays {
+    for worm in tray.worms { groups.increment((farm.day, worm.stage)) }
+  }
+
+  for batch in farm.batches {
+    if batch.status != :ordered { continue }
+    groups.get_or_insert((batch.hatch_day, :feeding(:first, 0)), 0) += batch.eggs()
+  }
+
+  var appetites = List.filled(season_days, 0), unfinished = 0
+  for (first_day, stage), count in groups {
+    var worm = Worm { batch: 0, vigor: 50, stage }
+    for day in first_day..season_days {
+      if worm.stage == :cocoon { break }
+      meal = worm.appetite(pace_at(assumed.temperature))
+      appetites[day] += count * meal
+      worm = worm.after_day(meal, assumed)
+    }
+
+    if worm.stage != :cocoon { unfinished += count }
+  }
+
+  Forecast { rations: appetites.map(appetite => ration_for(appetite)), unfinished }
+}
+
+pub fn page(farm: Farm) -> Lines {
+  ahead = forecast(farm)
+  total = ahead.rations.sum()
+  if total == 0 {
+    return ["There's nothing to feed, and there are no eggs on order."]
+  }
+
+  var rows = List<List<Text>>()
+  for day, ration in ahead.rations {
+    if ration >= kilogram { rows.push([date_text(day), weight(ration), bar(ration)]) }
+  }
+
+  growth = farm.grove.trees.sum(tree => tree.growth(month_of(farm.day).growth))
+  var lines = paragraph(
+    "Kept at 25°, your worms and eggs will need {weight(total)}. The grove can spare "
+      + "{weight(farm.grove.spare(farm.keep))} now, and is growing {weight(growth)} a day."
+  )
+  if not rows.is_empty() {
+    lines += ["The days of a kilogram or more:"] + columns("rrl", rows)
+  }
+
+  if ahead.unfinished > 0 {
+    lines.push("{ahead.unfinished.with_commas()} worms won't finish by {date_text(last_day)}.")
+  }
+
+  lines
+}
+
+fn bar(ration: Leaf) -> Text {
+  marks = "#".repeat(min(ration, dry_day_picking) / kilogram)
+  if ration > dry_day_picking { "{marks}+ more than you can pick in a day" } else { marks }
+}
+
+test "the forecast is what well-kept worms really need" {
+  var farm = Farm.new(1)
+  farm.set_stove(:nursery, 25)
+  farm.order_eggs(1, 1)
+  expected = forecast(farm)
+  expect expected.unfinished == 0 and expected.rations.sum() == 34_269_750
+
+  // One tray has room for them until the fifth instar.
+  for day in 0..22 {
+    expect farm.shortfall() == expected.rations[day]
+    _ = farm.pick(farm.shortfall(), none)
+    farm.feed_rations()
+    _ = farm.pass_night()
+  }
+}
+
+test "the plan warns of too many eggs at once, and of eggs that are too late" {
+  var farm = Farm.new(1)
+  farm.order_eggs(5, 1)
+  farm.order_eggs(1, season_days - 31)
+  farm.order_eggs(2, season_days - 30)
+  lines = page(farm)
+  expect lines.has("  23 May  22.5 kg  ####################+ more than you can pick in a day")
+  expect lines.last() == "2,000 worms won't finish by 30 Sep."
+}
