@@ -1,0 +1,124 @@
+// The troubles that a keeper would notice in the morning, and what can be done about each.
+import ./calendar { last_day }
+import ./farm { Farm, wet_day_picking }
+import ./grove { TreeId, draining_below }
+import ./plan
+import ./room { Room, TrayId, all_trays }
+import ./wording { Lines, hanging, letters, weight }
+import ./worm { chilly_below, stifling_above }
+
+pub type Concern =
+  | crowded(TrayId)
+  | out_of_step(TrayId)
+  | hungry(TrayId)
+  | chilly(Room)
+  | stifling(Room)
+  | no_charcoal(Room)
+  | grove_is_short
+  | hands_are_short
+  | rain_is_coming
+  | draining(TreeId)
+
+pub fn concerns(farm: Farm) -> List<Concern> {
+  tray_concerns(farm) + room_concerns(farm) + leaf_concerns(farm)
+}
+
+fn tray_concerns(farm: Farm) -> List<Concern> {
+  var found = List<Concern>()
+  for id, tray in farm.house.trays {
+    if tray.crowding() > 100 { found.push(:crowded(id)) }
+    if tray.is_out_of_step() { found.push(:out_of_step(id)) }
+    if tray.worms.any(worm => worm.is_feeding() and worm.hunger >= 150) { found.push(:hungry(id)) }
+  }
+
+  found
+}
+
+fn room_concerns(farm: Farm) -> List<Concern> {
+  var found = List<Concern>()
+  for at, climate in farm.climates() {
+    room = Room.all[at]
+    if not farm.is_in_use(room) { continue }
+    if climate.temperature < chilly_below { found.push(:chilly(room)) }
+    if climate.temperature > stifling_above { found.push(:stifling(room)) }
+    if farm.stove(room) is some(setting) and climate.temperature < setting {
+      found.push(:no_charcoal(room))
+    }
+  }
+
+  found
+}
+
+fn leaf_concerns(farm: Farm) -> List<Concern> {
+  var found = List<Concern>()
+  if farm.shortfall() > farm.grove.spare(farm.keep) { found.push(:grove_is_short) }
+  if farm.shortfall() > farm.picking_left() { found.push(:hands_are_short) }
+  if farm.day < last_day
+      and farm.weather(farm.day + 1).is_wet
+      and plan.forecast(farm).rations[farm.day + 1] > wet_day_picking {
+    found.push(:rain_is_coming)
+  }
+
+  for id, tree in farm.grove.trees {
+    if tree.is_alive() and tree.cover() < draining_below { found.push(:draining(id)) }
+  }
+
+  found
+}
+
+// Trays or trees that have the same trouble share one warning.
+pub fn warnings(farm: Farm) -> Lines {
+  found = concerns(farm)
+  var texts = List<Text>()
+  for concern in found { texts.push_unique(advice(concern, found, farm)) }
+  texts.flat_map(text => hanging("! ", text))
+}
+
+fn advice(concern: Concern, found: [Concern], farm: Farm) -> Text {
+  match concern {
+    :crowded(_) =>
+      "Crowded: {trays_with(found, id => :crowded(id))}. Type split to spread them out."
+    :out_of_step(_) =>
+      "Out of step: {trays_with(found, id => :out_of_step(id))}. Leaves smother the molting worms, "
+        + "and the rest go hungry without them. You can sort them, or make them fast."
+    :hungry(_) => "Starving: {trays_with(found, id => :hungry(id))}. The weakest will soon die."
+    :chilly(room) => "The {room.name} is too cold for worms. Try: warm {room.name} 25"
+    :stifling(room) => "The {room.name} is too hot for worms. The cellar is the coolest room."
+    :no_charcoal(room) => "You can't afford all the charcoal for the {room.name}."
+    :grove_is_short =>
+      "The worms need {weight(farm.shortfall())} more, and the grove can spare only "
+        + "{weight(farm.grove.spare(farm.keep))} if you keep {farm.keep}% on each tree."
+    :hands_are_short => "The worms need {weight(farm.shortfall())} more, and you can pick only "
+      + "{weight(farm.picking_left())} today. Cooler worms want less."
+    :rain_is_coming =>
+      "Rain tomorrow will hold you to {weight(wet_day_picking)}, and the worms may need "
+        + "{weight(plan.forecast(farm).rations[farm.day + 1])}. Pick extra today, though a quarter of it will wilt."
+    :draining(_) => {
+      numbers =
+        found.filter_map(each => if each is :draining(id) { some("{id + 1}") } else { none })
+      "Trees living off their roots: {numbers.join(" ")}. Let them rest."
+    }
+  }
+}
+
+fn trays_with(found: [Concern], trouble: fn(TrayId) -> Concern) -> Text {
+  letters(all_trays().filter(id => found.has(trouble(id))))
+}
+
+test "a new farm has no troubles" (seed: u64) { expect concerns(Farm.new(seed)) == [] }
+
+test "a cold room matters only once it has worms in it" {
+  var farm = Farm.new(1)
+  farm.order_eggs(15, 1)
+  farm.set_stove(:nursery, 25)
+  _ = farm.pass_night()
+  expect concerns(farm).has(:no_charcoal(:nursery))
+  _ = farm.give_away(0)
+  expect concerns(farm) == []
+}
+
+test "trees with the same trouble share a warning" {
+  var farm = Farm.new(1)
+  for id in [6, 7] { _ = farm.pick(4_000_000, id) }
+  expect warnings(farm) == ["! Trees living off their roots: 7 8. Let them rest."]
+}
