@@ -1,0 +1,156 @@
+// Carries out the player's actions, and says how each went.
+import ./calendar { Day, date_text }
+import ./command { Action }
+import ./farm { Farm, Refusal }
+import ./grove { TreeId }
+import ./leaf { Leaf }
+import ./pages
+import ./plan
+import ./room { Room, Setting, TrayId, all_trays, letter, room_of }
+import ./batch { spoon_price }
+import ./wording { Lines, coppers, counted, letters, paragraph, weight }
+
+pub fn perform(edit farm: Farm, action: Action) -> Lines {
+  match action {
+    :hatch(spoons, day) => hatch(edit farm, spoons, day)
+    :cancel(index) => {
+      farm.cancel_eggs(index)
+      ["Batch {index + 1} is canceled, and you have {coppers(farm.purse)}."]
+    }
+    :warm(room, setting) => warm(edit farm, room, setting)
+    :keep(percent) => {
+      farm.set_keep(percent)
+      ["Keeping {percent}% on each tree, the grove can spare {weight(farm.grove.spare(percent))}."]
+    }
+    :pick(amount, tree) => pick(edit farm, amount, tree)
+    :feed_all => {
+      farm.feed_rations()
+      fed(farm)
+    }
+    :feed(id, amount) => {
+      farm.feed_by_hand(id, amount)
+      [
+        "Tray {letter(id)} has {weight(farm.house.trays[id].leaves)} for today. Its ration is "
+          + "{weight(farm.ration(id))}.",
+      ]
+    }
+    :split_crowded => split_crowded(edit farm)
+    :split_onto(from, others) => split(edit farm, from, others) + pages.trays(farm)
+    :split_within(from, room) => {
+      others = farm.trays_to_split_onto(from, room)
+      split(edit farm, from, others) + pages.trays(farm)
+    }
+    :merge(from, place) => {
+      to = farm.merge(from, place)
+      paragraph("You tip tray {letter(from)} into {where_is(to)}.") + pages.trays(farm)
+    }
+    :sort(from, place) => {
+      to = farm.sort(from, place)
+      paragraph("You sort tray {letter(from)}, lifting the odd ones into {where_is(to)}.")
+        + pages.trays(farm)
+    }
+    :give(id) => ["A neighbor carries off {counted(farm.give_away(id), "worm")}."]
+  }
+}
+
+pub fn explain(refusal: Refusal, farm: Farm) -> Text {
+  match refusal {
+    :cannot_afford => "Eggs are {spoon_price} a spoonful, and you have {coppers(farm.purse)}."
+    :date_has_passed => "Eggs can't hatch before tomorrow."
+    :not_on_order => "That isn't a batch that's waiting to hatch."
+    :hands_full => "You can't pick any more today."
+    :nothing_to_spare =>
+      "No tree has more than the {farm.keep}% that you keep. Keep less, or pick from one tree."
+    :tree_is_bare(id) => "Tree {id + 1} is bare."
+    :tray_is_empty(id) => "Tray {letter(id)} is empty."
+    :tray_is_taken(id) => "Tray {letter(id)} already has worms in it."
+    :same_tray => "Name each tray only once."
+    :no_empty_tray => "There's no empty tray to put them in."
+    :nothing_to_sort(id) => "The worms in tray {letter(id)} are all in step."
+  }
+}
+
+fn where_is(id: TrayId) -> Text { "{letter(id)}, in the {room_of(id).name}" }
+
+fn hatch(edit farm: Farm, spoons: Size, day: Day) -> Lines {
+  farm.order_eggs(spoons, day)
+  ahead = plan.forecast(farm)
+  peak = ahead.rations.find_max_by(ration => ration) else panic("a season has days")
+  var text = "Batch {farm.batches.size} will hatch on {date_text(day)}, for "
+    + "{coppers(spoons * spoon_price)}. At 25°, the house's hungriest day will be "
+    + "{date_text(peak)}, at {weight(ahead.rations[peak])}."
+  if ahead.unfinished > 0 {
+    text += " But {counted(ahead.unfinished, "worm")} won't finish before the season ends."
+  }
+
+  paragraph(text)
+}
+
+fn warm(edit farm: Farm, room: Room, setting: Setting?) -> Lines {
+  farm.set_stove(room, setting)
+  degrees = setting else return ["The {room.name} stove is off."]
+  if not farm.is_in_use(room) {
+    return ["The {room.name} will be kept at {degrees}° whenever it has worms in it."]
+  }
+
+  climate = farm.climates()[Int(room)]
+  ["The {room.name} is at {climate.temperature}° today, for {coppers(climate.cost)} of charcoal."]
+}
+
+fn pick(edit farm: Farm, amount: Leaf?, tree: TreeId?) -> Lines {
+  wanted = amount else farm.shortfall()
+  if wanted == 0 {
+    return ["Nothing needs picking. To pick ahead, give a weight: pick 2kg"]
+  }
+
+  picked = farm.pick(wanted, tree)
+  var text = "You pick {weight(picked)}"
+  if tree is some(id) {
+    text += ", leaving tree {id + 1} at {farm.grove.trees[id].cover()}%"
+  }
+
+  text += ". The basket holds {weight(farm.house.basket)}."
+  if picked < wanted {
+    text += if farm.picking_left() == 0 {
+      " That's all that you can pick today."
+    } else {
+      " There was no more to take."
+    }
+  }
+
+  paragraph(text)
+}
+
+fn fed(farm: Farm) -> Lines {
+  trays = all_trays().filter(id => farm.house.trays[id].leaves > 0)
+  laid = trays.sum(id => farm.house.trays[id].leaves)
+  if farm.shortfall() == 0 and laid == 0 { return ["No tray is due any leaves today."] }
+  if laid == 0 { return ["The basket is empty. Pick some leaves first."] }
+  short = if farm.shortfall() > 0 { ", which is {weight(farm.shortfall())} too little" } else { "" }
+  paragraph("You lay {weight(laid)} on {letters(trays)}{short}.")
+}
+
+fn split(edit farm: Farm, from: TrayId, others: [TrayId]) -> Lines {
+  farm.split(from, others)
+  ["You spread tray {letter(from)} over {letter(from)} {letters(others)}."]
+}
+
+// If the empty trays won't go round, the most crowded get them.
+fn split_crowded(edit farm: Farm) -> Lines {
+  crowded = all_trays()
+    .filter(id => farm.house.trays[id].crowding() > 100)
+    .sorted_by(id => -farm.house.trays[id].crowding())
+  if crowded.is_empty() { return ["No tray is crowded. To split one anyway, name it."] }
+
+  var lines = Lines()
+  for from in crowded {
+    others = farm.trays_to_split_onto(from, none)
+    if others.is_empty() {
+      lines.push("There's no empty tray left for {letter(from)}.")
+    } else {
+      lines += split(edit farm, from, others)
+    }
+  }
+
+  lines + pages.trays(farm)
+}

@@ -1,0 +1,46 @@
+fn Farm.reply(edit self, line: Str) -> Text {
+  :act(action) = command.parse(line, @day) else panic("{line} isn't an action")
+  lines = perform(edit self, action) catch refusal { return explain(refusal, self) }
+  lines.join(" ")
+}
+
+fn hatched_farm() -> Farm {
+  var farm = Farm.new(1)
+  farm.set_stove(:nursery, 25)
+  farm.order_eggs(2, 1)
+  _ = farm.pass_night()
+  farm
+}
+
+test "ordering eggs tells you what they'll eat, and if they're too late" {
+  var farm = Farm.new(1)
+  expect farm.reply("hatch 3 10 may")
+    == "Batch 1 will hatch on 10 May, for 600 coppers. At 25°, the house's hungriest day will be 31 May, at 13.5 kg."
+  expect farm.reply("hatch 1 20 sep")
+    .ends_with("But 1,000 worms won't finish before the season ends.")
+  expect farm.reply("hatch 12") == "Eggs are 200 a spoonful, and you have 2,200 coppers."
+  expect farm.reply("cancel 2") == "Batch 2 is canceled, and you have 2,400 coppers."
+}
+
+test "picking and feeding by hand" {
+  var farm = hatched_farm()
+  expect farm.reply("feed") == "The basket is empty. Pick some leaves first."
+  expect farm.reply("pick 30g") == "You pick 30 g. The basket holds 30 g."
+  expect farm.reply("feed") == "You lay 30 g on A, which is 6 g too little."
+  expect farm.reply("pick from 2") == "You pick 6 g, leaving tree 2 at 53%. The basket holds 6 g."
+  expect farm.reply("feed") == "You lay 36 g on A."
+  expect farm.reply("feed a 0") == "Tray A has 0 g for today. Its ration is 36 g."
+  expect farm.reply("feed") == "No tray is due any leaves today."
+}
+
+test "a bare split relieves every crowded tray" {
+  var farm = hatched_farm()
+  expect farm.reply("split") == "No tray is crowded. To split one anyway, name it."
+  while farm.house.trays[0].crowding() <= 100 {
+    for line in ["pick", "feed"] { _ = farm.reply(line) }
+    _ = farm.pass_night()
+  }
+
+  expect farm.reply("split").starts_with("You spread tray A over A B.")
+  expect farm.house.trays.all(tray => tray.crowding() <= 100)
+}
