@@ -40,18 +40,18 @@ pub type Command =
 pub data Mistake { advice: Text }
 
 pub table Verb | usage: Str                | summary: Str {
-  hatch        | "hatch SPOONS [DATE]"     | "order eggs to hatch tomorrow, or on a date like 12 may"
+  hatch        | "hatch SPOONS [DATE]"     | "order eggs for tomorrow, or a date like 12 may"
   cancel       | "cancel BATCH"            | "get the money back for eggs that haven't hatched"
   warm         | "warm ROOM DEGREES|off"   | "set the stove in the nursery, hall, loft or cellar"
-  pick         | "pick [WEIGHT] [from N]"  | "pick today's needs, or 3kg or 500g, from all or one tree"
-  keep         | "keep PERCENT"            | "how much to leave on each tree when picking from all"
-  feed         | "feed [TRAY [WEIGHT]]"    | "lay leaves on every tray or on one; 0 makes it fast"
+  pick         | "pick [WEIGHT] [from N]"  | "pick today's needs or, say, 3kg; N is a tree"
+  keep         | "keep PERCENT"            | "what to leave on each tree, unless you name one"
+  feed         | "feed [TRAY [WEIGHT]]"    | "lay leaves on all trays or one; 0 makes it fast"
   split        | "split [TRAY [WHERE...]]" | "spread crowded trays, or one, over empty trays"
   merge        | "merge TRAY WHERE"        | "move a tray's worms to another tray, or to a room"
-  sort         | "sort TRAY [WHERE]"       | "lift out the worms that are molting, or furthest ahead"
+  sort         | "sort TRAY [WHERE]"       | "lift out the molting worms, or those furthest ahead"
   give         | "give TRAY"               | "give a tray's worms to a neighbor, for nothing"
   next         | "next"                    | "end the day, with only the leaves that you've laid"
-  tend         | "tend [DAYS]"             | "pick, feed and sleep for a week, or until there's news"
+  tend         | "tend [DAYS]"             | "pick, feed and sleep for a week, or until news"
   look         | "look"                    | "this morning's page again"
   trees        | "trees"                   | "the grove, tree by tree"
   plan         | "plan"                    | "the leaves that your worms and eggs will need"
