@@ -1,0 +1,90 @@
+// One game, as a conversation: a line goes in, and lines come out.
+import ./actions
+import ./command { Command, Days }
+import ./concern { concerns }
+import ./diary
+import ./farm { Farm, Night }
+import ./manual
+import ./pages
+import ./plan
+import ./wording { Lines, paragraph }
+
+pub type Session {
+  farm: Farm,
+  diary: List<Lines> = [],  // an entry for each day that has passed
+  has_quit: Bool = false,
+}
+
+pub fn Session.new(seed: u64) -> Session { Session { farm: Farm.new(seed) } }
+
+pub fn Session.opening(self) -> Lines { manual.welcome(@farm.seed) + pages.morning(@farm) }
+
+pub fn Session.is_over(self) -> Bool { @has_quit or @farm.standing != :renting }
+
+pub fn Session.respond(edit self, line: Str) -> Lines {
+  require not @is_over()
+
+  if line.is_blank() { return [] }
+  parsed = command.parse(line, @farm.day) catch mistake { return paragraph(mistake.advice) }
+  @obey(parsed) catch refusal { paragraph(actions.explain(refusal, @farm)) }
+}
+
+fn Session.obey(edit self, parsed: Command) -> Lines {
+  match parsed {
+    :act(action) => actions.perform(edit @farm, action)
+    :next => {
+      _ = @sleep()
+      @wake(1)
+    }
+    :tend(days) => @wake(@tend(days))
+    :look => pages.morning(@farm)
+    :trees => pages.trees(@farm)
+    :plan => plan.page(@farm)
+    :ledger => pages.ledger(@farm)
+    :notes(days) => if @diary.is_empty() { ["There are no notes yet."] } else { @notes(days) }
+    :help => manual.help()
+    :guide => manual.guide()
+    :quit => {
+      @has_quit = true
+      ["You bank the stoves and close the door."]
+    }
+  }
+}
+
+fn Session.sleep(edit self) -> Night {
+  evening = copy @farm
+  night = @farm.pass_night()
+  @diary.push(diary.entry(evening, night, @farm))
+  night
+}
+
+// Does the daily round until there's news, or a trouble that the player hasn't seen. Returns how
+// many days that was.
+fn Session.tend(edit self, days: Days) -> Days {
+  for day in 1..=days {
+    known = concerns(@farm)
+
+    // If there's nothing to pick, the worms go short, and the notes say so.
+    _ = @farm.pick(@farm.shortfall(), none) catch :hands_full | :nothing_to_spare { 0 }
+    @farm.feed_rations()
+    night = @sleep()
+    if has_news(night) or concerns(@farm).any(concern => not known.has(concern)) { return day }
+  }
+
+  days
+}
+
+fn has_news(night: Night) -> Bool {
+  not night.events.is_empty()
+    or night.trays.any(note => note.fates.any(fate => fate is :starved | :sickened))
+}
+
+fn Session.notes(self, days: Days) -> Lines { @diary.last_items(days).flat_map(entry => entry) }
+
+fn Session.wake(self, days: Days) -> Lines {
+  if @is_over() {
+    @notes(days) + List.filled(1, "") + pages.ledger(@farm)
+  } else {
+    @notes(days) + pages.morning(@farm)
+  }
+}
