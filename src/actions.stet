@@ -132,7 +132,7 @@ fn fed(farm: Farm) -> Lines {
 
 fn split(edit farm: Farm, from: TrayId, others: [TrayId]) -> Lines {
   farm.split(from, others)
-  ["You spread tray {letter(from)} over {letter(from)} {letters(others)}."]
+  ["You spread tray {letter(from)} over {letters(([from] + others).sorted())}."]
 }
 
 // If the empty trays won't go round, the most crowded get them.

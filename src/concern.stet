@@ -85,9 +85,9 @@ fn advice(concern: Concern, found: [Concern], farm: Farm) -> Text {
     :chilly(room) => "The {room.name} is too cold for worms. Try: warm {room.name} 25"
     :stifling(room) => "The {room.name} is too hot for worms. The cellar is the coolest room."
     :no_charcoal(room) => "You can't afford all the charcoal for the {room.name}."
-    :grove_is_short =>
-      "The worms need {weight(farm.shortfall())} more, and the grove can spare only "
-        + "{weight(farm.grove.spare(farm.keep))} if you keep {farm.keep}% on each tree."
+    :grove_is_short => "The worms need {weight(farm.shortfall())} more, and the grove can spare only "
+      + "{weight(farm.grove.spare(farm.keep))} if you keep {farm.keep}% on each tree."
+      + if farm.keep > draining_below { " The roots can bear: keep {draining_below}" } else { "" }
     :hands_are_short => "The worms need {weight(farm.shortfall())} more, and you can pick only "
       + "{weight(farm.picking_left())} today. Cooler worms want less."
     :rain_is_coming =>

@@ -11,7 +11,12 @@ import ./worm { Fate, Grade }
 // `evening` and `morning` are the farm before and after the night.
 pub fn entry(evening: Farm, night: Night, morning: Farm) -> Lines {
   label = "{date_text(evening.day).pad_start(6)}  {sky(evening.weather(evening.day)).pad_end(8)}  "
-  var lines = hanging(label, "{trays(evening, night)} {trees(evening, night)}")
+  (of_trays, of_trees) = (trays(evening, night), trees(evening, night))
+  var lines = hanging(label, "{of_trays} {of_trees}")
+  if lines.size > 1 {
+    lines = hanging(label, of_trays) + hanging(" ".repeat(label.char_count()), of_trees)
+  }
+
   for trouble in troubles(night.trays) { lines += hanging("        - ", trouble) }
   for event in night.events { lines += news(event, morning) }
   lines

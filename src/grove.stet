@@ -89,6 +89,8 @@ pub fn Grove.new() -> Grove {
 
 pub fn Grove.leaves(self) -> Leaf { @trees.sum(tree => tree.leaves) }
 
+pub fn Grove.cover(self) -> Percent { 100 * @leaves() / @trees.sum(tree => Int(tree.crown)) }
+
 pub fn Grove.spare(self, keep: Percent) -> Leaf { @trees.sum(tree => tree.spare(keep)) }
 
 pub fn Grove.health(self) -> Percent { @trees.sum(tree => tree.roots) / (10 * tree_count) }

@@ -50,8 +50,16 @@ pub fn page(farm: Farm) -> Lines {
   }
 
   var rows = List<List<Text>>()
-  for day, ration in ahead.rations {
-    if ration >= kilogram { rows.push([date_text(day), weight(ration), bar(ration)]) }
+  var grove = copy farm.grove
+  var in_basket = farm.house.basket + farm.house.trays.sum(tray => tray.leaves)
+  for day in farm.day..season_days {
+    ration = ahead.rations[day]
+    _ = grove.pick_evenly(max(ration - replace(edit in_basket, 0), 0), keep: 0)
+    if ration >= kilogram {
+      rows.push([date_text(day), weight(ration), "trees {grove.cover()}%", bar(ration)])
+    }
+
+    grove.pass_day(month_of(day).growth)
   }
 
   growth = farm.grove.trees.sum(tree => tree.growth(month_of(farm.day).growth))
@@ -60,7 +68,8 @@ pub fn page(farm: Farm) -> Lines {
       + "{weight(farm.grove.spare(farm.keep))} now, and is growing {weight(growth)} a day."
   )
   if not rows.is_empty() {
-    lines += ["The days of a kilogram or more:"] + columns("rrl", rows)
+    lines += ["The days of a kilogram or more, and what picking it would leave:"]
+      + columns("rrll", rows)
   }
 
   if ahead.unfinished > 0 {
@@ -72,7 +81,7 @@ pub fn page(farm: Farm) -> Lines {
 
 fn bar(ration: Leaf) -> Text {
   marks = "#".repeat(min(ration, dry_day_picking) / kilogram)
-  if ration > dry_day_picking { "{marks}+ more than you can pick in a day" } else { marks }
+  if ration > dry_day_picking { "{marks}+ too much to pick in a day" } else { marks }
 }
 
 test "the forecast is what well-kept worms really need" {
@@ -97,6 +106,6 @@ test "the plan warns of too many eggs at once, and of eggs that are too late" {
   farm.order_eggs(1, season_days - 31)
   farm.order_eggs(2, season_days - 30)
   lines = page(farm)
-  expect lines.has("  23 May  22.5 kg  ####################+ more than you can pick in a day")
+  expect lines.has("  23 May  22.5 kg  trees 59%  ####################+ too much to pick in a day")
   expect lines.last() == "2,000 worms won't finish by 30 Sep."
 }

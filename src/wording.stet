@@ -34,16 +34,33 @@ pub fn doing(phase: Phase) -> Text {
   }
 }
 
-pub fn letters(trays: [TrayId]) -> Text { trays.map(id => "{letter(id)}").join(" ") }
+// Three or more trays in a row are written as a range.
+pub fn letters(trays: [TrayId]) -> Text {
+  var runs = List<List<TrayId>>()
+  for id in trays {
+    if edit runs.last() is some(run) and run.last() == id - 1 {
+      run.push(id)
+    } else {
+      runs.push([id])
+    }
+  }
 
-const page_width = 80.0
+  runs
+    .map(run => {
+      names = run.map(id => "{letter(id)}")
+      if names.size < 3 { names.join(" ") } else { "{names[0]}-{names[names.size - 1]}" }
+    })
+    .join(" ")
+}
+
+const page_width = 80
 
 pub fn paragraph(text: Str) -> Lines { hanging("", text) }
 
 // Wraps the text, with the label before its first line and the others indented to match.
 pub fn hanging(label: Str, text: Str) -> Lines {
   indent = label.char_count()
-  var lines = wrapping.at_spaces(text, page_width - F64(indent), part => F64(part.char_count()))
+  var lines = wrapping.at_spaces(text, F64(page_width - indent), part => F64(part.char_count()))
   for at in 0..lines.size {
     lines[at].insert(0, if at == 0 { "{label}" } else { " ".repeat(indent) })
   }
@@ -60,6 +77,7 @@ pub fn columns(sides: Str, rows: [List<Text>]) -> Lines {
 expect [0, 1, 999_000, 999_001, 1_250_000].map(amount => weight(amount))
   == ["0 g", "1 g", "999 g", "1.0 kg", "1.3 kg"]
 
+expect letters([0, 1, 3, 4, 5, 11]) == "A B D-F L"
 expect [coppers(1), coppers(1200)] == ["1 copper", "1,200 coppers"]
 
 expect hanging("! ", "word ".repeat(16) + "end")
