@@ -67,9 +67,10 @@ fn in_spring(crown: Crown, roots: Roots) -> Tree {
   Tree { crown, roots, leaves: (crown * cover).ceil_div(100) }
 }
 
-// Of two trees that differ only in what was left on them, the leafier is never the worse off.
+// A tree that's no worse off than another of its size stays so, through a day or a winter. So
+// leaving more on a tree never costs it anything later.
 pub proof fn leaving_more_never_hurts(less: Tree, more: Tree, season: Percent) {
-  require less.crown == more.crown, less.roots == more.roots, less.leaves <= more.leaves
+  require less.crown == more.crown, less.roots <= more.roots, less.leaves <= more.leaves
 
   claim less.after_day(season).roots <= more.after_day(season).roots
   claim less.after_day(season).leaves <= more.after_day(season).leaves

@@ -94,6 +94,14 @@ pub fn Tray.pass_day(edit self, temperature: Degrees) -> TrayDay {
   claim @worms.size + result.departures.size == (old @worms).size
   claim result.eaten <= old @leaves and @leaves == 0
 
+  // Each worm that stays is one that was here, a day older and grown by just its own meal.
+  claim every worm in @worms {
+    any at, was in old @worms {
+      worm.age == was.age + 1
+        and body(worm.stage) == body(was.stage) + (old self).meals(pace_at(temperature))[at]
+    }
+  }
+
   var departures = List<Departure>(), staying = List<Worm>()
   meals = @meals(pace_at(temperature))
   for worm in @worms_after(meals, temperature) {
@@ -112,6 +120,7 @@ fn Tray.worms_after(self, meals: [Leaf], temperature: Degrees) -> List<Worm> {
   require meals.size == @worms.size
 
   claim result.size == @worms.size
+  claim every at, worm in @worms { result[at].age == worm.age + 1 }
   claim every at, worm in @worms { body(result[at].stage) == body(worm.stage) + meals[at] }
 
   conditions = Conditions { temperature, crowding: @crowding(), has_leaves: @leaves > 0 }
