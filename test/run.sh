@@ -1,0 +1,20 @@
+#!/bin/sh
+# Plays the built game, $PROGRAM, at sizes that the other tests don't reach.
+set -e
+
+# A good first year pays for 100 spoonfuls at once, which no grove could feed.
+{
+  printf 'hatch 2\nhatch 2 2 jun\nhatch 2 5 jul\nhatch 2 15 aug\n'
+  printf 'warm nursery 25\nwarm hall 25\nkeep 35\n'
+  for _ in $(seq 153); do printf 'split\ntend 1\n'; done
+  printf 'hatch 100\nplan\n'
+  for _ in $(seq 153); do printf 'split\nsort a\ntend 1\n'; done
+} | "$PROGRAM" --seed 1 > game
+grep -q '100,000 worms' game
+grep -q 'Starved to death' game
+grep -q 'turns you out' game
+
+# A line of 10 MB, bytes that aren't text, and a last line with no ending.
+{ head -c 10000000 /dev/zero | tr '\0' 'x'; printf '\n\377\376\nhatch 1'; } | "$PROGRAM" > odd
+test "$(grep -c "That isn't a command" odd)" = 2
+grep -q 'Batch 1 will hatch' odd
