@@ -18,3 +18,25 @@ SPEC.md is a short brief, so these were decided here, and the owner may want the
 5. Leaving more on a tree never leaves it worse off, and a tree that keeps half its leaves is safe.
 6. Every worm that hatches is accounted for, and each cocoon is graded and paid for once.
 7. A command that's refused changes nothing, and I never spend money that I don't have.
+
+## Other rules
+The game's own `guide` gives the numbers for worms, warmth, picking, trees and prices.
+- Eggs are paid for when ordered, can be canceled in full until they hatch, and can only be ordered
+  for a later day of the current season.
+- Hatchlings go in the first empty tray, or in the least crowded one if none is empty.
+- A stove burns only while its room has worms. If money is short, the nursery is warmed first, and
+  then the hall, the loft and the cellar.
+- The three-day forecast is always right.
+- A ration is an eighth more than the worms can eat. If the basket is short, `feed` cuts every tray
+  in the same proportion.
+- `feed TRAY` settles that tray for the day: `feed` and `tend` leave it alone, unless it's rearranged.
+- `pick` takes from each tree in proportion to what it has above `keep`. Picking from a named tree
+  ignores `keep`. A weight needs its unit, and weights are shown rounded up.
+- `split` uses empty trays in the same room first, and then in the hall. The most crowded tray is
+  served first. `move` is another word for `merge`.
+- `sort` moves the molting worms if others are eating, and otherwise those that are furthest ahead.
+- `tend` stops for a hatching, a sale, a death, the season's end or a warning that's new.
+- Worms that haven't finished on 30 September are given away, and their batch's cocoons are sold.
+- The landlord judges the grove after winter's toll. Whoever can buy the house does so, and owes no
+  rent for that year.
+- The game ends with exit code 0 on a win, a loss, `quit` or the end of input.
