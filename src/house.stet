@@ -72,8 +72,6 @@ pub fn House.split(edit self, from: TrayId, others: [TrayId]) {
   claim same_worms(old self, self) and @leaves() == (old self).leaves()
 
   for done, to in others {
-    invariant same_worms(old self, self) and @leaves() == (old self).leaves()
-
     @move_last(@trays[from].worms.size / (others.size + 1 - done), from, to)
   }
 }
