@@ -85,20 +85,26 @@ fn advice(concern: Concern, found: [Concern], farm: Farm) -> Text {
     :chilly(room) => "The {room.name} is too cold for worms. Try: warm {room.name} 25"
     :stifling(room) => "The {room.name} is too hot for worms. The cellar is the coolest room."
     :no_charcoal(room) => "You can't afford all the charcoal for the {room.name}."
-    :grove_is_short => "The worms need {weight(farm.shortfall())} more, and the grove can spare only "
-      + "{weight(farm.grove.spare(farm.keep))} if you keep {farm.keep}% on each tree."
-      + if farm.keep > draining_below { " The roots can bear: keep {draining_below}" } else { "" }
+    :grove_is_short =>
+      "The worms need {weight(farm.shortfall())} more, and the grove can spare only "
+        + "{weight(farm.grove.spare(farm.keep))} if you keep {farm.keep}% on each tree."
+        + keep_hint(farm)
     :hands_are_short => "The worms need {weight(farm.shortfall())} more, and you can pick only "
       + "{weight(farm.picking_left())} today. Cooler worms want less."
     :rain_is_coming =>
       "Rain tomorrow will hold you to {weight(wet_day_picking)}, and the worms may need "
-        + "{weight(plan.forecast(farm).rations[farm.day + 1])}. Pick extra today, though a quarter of it will wilt."
+        + "{weight(plan.forecast(farm).rations[farm.day + 1])}. "
+        + "Pick extra today, though a quarter of it will wilt."
     :draining(_) => {
       numbers =
         found.filter_map(each => if each is :draining(id) { some("{id + 1}") } else { none })
       "Trees living off their roots: {numbers.join(" ")}. Let them rest."
     }
   }
+}
+
+fn keep_hint(farm: Farm) -> Text {
+  if farm.keep > draining_below { " The roots can bear: keep {draining_below}" } else { "" }
 }
 
 fn trays_with(found: [Concern], trouble: fn(TrayId) -> Concern) -> Text {

@@ -103,7 +103,8 @@ fn sale(index: Size, batch: Batch) -> Lines {
 
   opening: Lines = [
     "",
-    "The reeler grades batch {index + 1}: {counted(cocoons, "cocoon")} from {counted(batch.eggs(), "egg")}.",
+    "The reeler grades batch {index + 1}: {counted(cocoons, "cocoon")} "
+      + "from {counted(batch.eggs(), "egg")}.",
   ]
   opening + columns("rllr", rows) + ["She pays you {coppers(batch.value())}."]
 }
@@ -120,7 +121,8 @@ fn landlord(reckoning: Reckoning) -> Lines {
     :owner => "He takes {house_price.with_commas()} and hands you the keys. The house is yours!"
     :renting =>
       "He takes {rent.with_commas()} in rent, and says that the house is still for sale, at "
-        + "{house_price.with_commas()}, to anyone who has the grove at {health_to_buy}%. Winter passes."
+        + "{house_price.with_commas()}, to anyone who has the grove at {health_to_buy}%. "
+        + "Winter passes."
     :evicted_for_rent => "The rent is {rent.with_commas()}. He turns you out."
     :evicted_for_trees => "Half of his trees are dead. He turns you out."
   }

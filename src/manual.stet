@@ -35,44 +35,60 @@ pub fn help() -> Lines {
 fn row(first: Str, second: Str) -> List<Text> { [first, second] }
 
 pub fn guide() -> Lines {
-  worms = hanging(
-    "Worms   ",
-    "A spoonful is {eggs_per_spoon.with_commas()} eggs, and costs {spoon_price}. At 25° a worm eats through five "
-      + "instars, with a two-day fast to molt after each of the first four, and has spun its cocoon on "
-      + "the 31st day. It moves on only when it has eaten enough. For one spoonful:",
+  charcoal = Room.all.map(room => "{room.name} {room.charcoal}").join(", ")
+  prices = Grade.all.map(grade => "{grade.name} {grade.price}").join(", ")
+  var lines = topic(
+    "Worms",
+    """
+      A spoonful is {eggs_per_spoon.with_commas()} eggs, and costs {spoon_price}. At 25° a worm eats
+      through five instars, with a two-day fast to molt after each of the first four, and has spun
+      its cocoon on the 31st day. It moves on only when it has eaten enough. For one spoonful:
+      """,
   )
-  worms
-    + appetites()
-    + hanging(
-      "Warmth  ",
-      "Worms live fastest at {stifling_above}°, at about half speed at 20°, and not at all at 13°. Below "
-        + "{chilly_below}° and above {stifling_above}° they suffer. Stoves only warm. Each degree costs, a day: "
-        + "{Room.all.map(room => "{room.name} {room.charcoal}").join(", ")}. The loft bakes in summer, and the cellar stays cool.",
-    )
-    + hanging(
-      "Trays   ",
-      "When leaves are short or a tray is over 100% full, the strong worms get more, and molt first. "
-        + "Then leaves smother the molting ones, and the rest starve without. Sort them apart, or let "
-        + "the tray fast for a day. Moving worms puts their leaves back in the basket.",
-    )
-    + hanging(
-      "Leaves  ",
-      "You can pick {weight(dry_day_picking)} a day, or {weight(wet_day_picking)} in rain. A quarter of the basket "
-        + "wilts each night, and what's left on a tray is lost.",
-    )
-    + hanging(
-      "Trees   ",
-      "A tree grows fastest with half its crown, and hardly at all when it's bare or full. From "
-        + "{thriving_from}% it feeds its roots, and below {draining_below}% it spends them. Weak roots grow less, "
-        + "and a tree with none is dead for good. Winter takes more from any tree left under {thriving_from}%. "
-        + "The grove's health is its trees' roots. Kill {dead_trees_to_evict}, and you're turned out.",
-    )
-    + hanging(
-      "Silk    ",
-      "Every hardship marks the cocoon, and too many kill the worm. The reeler comes when a batch's "
-        + "last worm is done, and pays for each cocoon: {Grade.all.map(grade => "{grade.name} {grade.price}").join(", ")}.",
-    )
+  lines += appetites()
+  lines += topic(
+    "Warmth",
+    """
+      Worms live fastest at {stifling_above}°, at about half speed at 20°, and not at all at 13°.
+      Below {chilly_below}° and above {stifling_above}° they suffer. Stoves only warm. Each degree
+      costs, a day: {charcoal}. The loft bakes in summer, and the cellar stays cool.
+      """,
+  )
+  lines += topic(
+    "Trays",
+    """
+      When leaves are short or a tray is over 100% full, the strong worms get more, and molt first.
+      Then leaves smother the molting ones, and the rest starve without. Sort them apart, or let the
+      tray fast for a day. Moving worms puts their leaves back in the basket.
+      """,
+  )
+  lines += topic(
+    "Leaves",
+    """
+      You can pick {weight(dry_day_picking)} a day, or {weight(wet_day_picking)} in rain. A quarter
+      of the basket wilts each night, and what's left on a tray is lost.
+      """,
+  )
+  lines += topic(
+    "Trees",
+    """
+      A tree grows fastest with half its crown, and hardly at all when it's bare or full. From
+      {thriving_from}% it feeds its roots, and below {draining_below}% it spends them. Weak roots
+      grow less, and a tree with none is dead for good. Winter takes more from any tree left under
+      {thriving_from}%. The grove's health is its trees' roots. Kill {dead_trees_to_evict}, and
+      you're turned out.
+      """,
+  )
+  lines + topic(
+    "Silk",
+    """
+      Every hardship marks the cocoon, and too many kill the worm. The reeler comes when a batch's
+      last worm is done, and pays for each cocoon: {prices}.
+      """,
+  )
 }
+
+fn topic(title: Str, text: Str) -> Lines { hanging(title.pad_end(8), text.replace("\n", " ")) }
 
 fn appetites() -> Lines {
   var rows: List<List<Text>> = [["Instar", "Eats a day", "In all", "Worms to a tray"]]
