@@ -29,7 +29,8 @@ The game's own `guide` gives the numbers for worms, warmth, picking, trees and p
 - The three-day forecast is always right.
 - A ration is an eighth more than the worms can eat. If the basket is short, `feed` cuts every tray
   in the same proportion.
-- `feed TRAY` settles that tray for the day: `feed` and `tend` leave it alone, unless it's rearranged.
+- `feed TRAY` settles that tray for the day: `feed` and `tend` leave it alone, unless it's
+  rearranged.
 - `pick` takes from each tree in proportion to what it has above `keep`. Picking from a named tree
   ignores `keep`. A weight needs its unit, and weights are shown rounded up.
 - `split` uses empty trays in the same room first, and then in the hall. The most crowded tray is

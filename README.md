@@ -39,8 +39,9 @@ These hold for every call that returns. It isn't proved that nothing panics.
   you have.
 
 ## What's only tested
-- That the night gives each tray its own room's temperature, that a batch's count of living worms
-  matches the trays, and that the purse matches the ledger, so that each sale is paid once.
+- That each worm gets its own room's temperature, that a batch's count of living worms matches the
+  trays, and that the purse matches the ledger, so that each sale is paid once.
+- That a fair split, merge or sort is allowed, and moves the worms that it should.
 - That a full ration satisfies every worm, that shortage and crowding put them out of step, and
   how hardship decides deaths and grades.
 - The weather, the plan, the end of the season, reading commands, and all that's printed.
