@@ -107,6 +107,11 @@ pub fn House.empty_basket(edit self) { @basket = 0 }
 pub fn House.pass_day(edit self, id: TrayId, temperature: Degrees) -> TrayDay {
   claim @population() + result.departures.size == (old self).population()
   claim @leaves() + result.eaten <= (old self).leaves()
+  claim @trays[id].worms == (old @trays)[id].survivors(temperature) and @trays[id].leaves == 0
+  claim result.departures == (old @trays)[id].departures(temperature)
+
+  // The other trays and the basket are left alone.
+  claim @trays == (old @trays).with_item_at(id, @trays[id]) and @basket == old @basket
 
   @trays[id].pass_day(temperature)
 }

@@ -89,17 +89,38 @@ pub data Departure { batch: Size, fate: Fate }
 
 pub data TrayDay { eaten: Leaf, departures: List<Departure> }
 
+// Every worm after its own meal and a day at this temperature, with the dead and the cocoons.
+pub spec fn Tray.grown(self, temperature: Degrees) -> [Worm] {
+  opaque
+  @worms_after(@meals(pace_at(temperature)), temperature)
+}
+
+pub spec fn Tray.survivors(self, temperature: Degrees) -> [Worm] {
+  @grown(temperature).filter(worm => worm.fate() is none)
+}
+
+pub spec fn Tray.departures(self, temperature: Degrees) -> [Departure] {
+  @grown(temperature)
+    .filter_map(worm => worm.fate().map(fate => Departure { batch: worm.batch, fate }))
+}
+
 // Lets the worms eat and live for a day, and then clears out the litter, the dead and the cocoons.
 pub fn Tray.pass_day(edit self, temperature: Degrees) -> TrayDay {
   claim @worms.size + result.departures.size == (old @worms).size
   claim result.eaten <= old @leaves and @leaves == 0
 
-  // Each worm that stays is one that was here, a day older and grown by just its own meal.
-  claim every worm in @worms {
-    any at, was in old @worms {
-      worm.age == was.age + 1
-        and body(worm.stage) == body(was.stage) + (old self).meals(pace_at(temperature))[at]
-    }
+  // Each worm either stays or departs, once, and none stands in for another.
+  claim @worms == (old self).survivors(temperature)
+  claim result.departures == (old self).departures(temperature)
+  claim result.eaten == (old self).meals(pace_at(temperature)).sum()
+
+  // No worm grows on another's food or while it molts, and none advances in a cold tray.
+  claim every at, was in old @worms {
+    now = (old self).grown(temperature)[at]
+    now.age == was.age + 1
+      and body(now.stage) == body(was.stage) + (old self).meals(pace_at(temperature))[at]
+      and (was.stage is not :molting(_, _) or body(now.stage) == body(was.stage))
+      and (temperature > 13 or now.stage == was.stage)
   }
 
   var departures = List<Departure>(), staying = List<Worm>()
@@ -122,6 +143,15 @@ fn Tray.worms_after(self, meals: [Leaf], temperature: Degrees) -> List<Worm> {
   claim result.size == @worms.size
   claim every at, worm in @worms { result[at].age == worm.age + 1 }
   claim every at, worm in @worms { body(result[at].stage) == body(worm.stage) + meals[at] }
+
+  // All that reaches a worm is its own meal, and this tray's warmth, crowding and leaves.
+  claim every at, worm in @worms {
+    result[at] == worm.after_day(meals[at], Conditions {
+      temperature,
+      crowding: @crowding(),
+      has_leaves: @leaves > 0,
+    })
+  }
 
   conditions = Conditions { temperature, crowding: @crowding(), has_leaves: @leaves > 0 }
   List.filled_by(@worms.size, at => @worms[at].after_day(meals[at], conditions))

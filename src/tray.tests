@@ -68,3 +68,19 @@ test "an unfed tray dies out, and every death is reported" {
   expect tray.worms.is_empty()
   expect departures == List.filled(300, Departure { batch: 0, fate: :starved })
 }
+
+test "a molt takes as long as the tray's warmth makes it" {
+  (temperature, days) = each((28, 2), (25, 2), (19, 3), (16, 6))
+  var tray = tray_of(10, :molting(:second, 0))
+  for _ in 1..days { _ = tray.pass_day(temperature) }
+  expect tray.phases() == [:molting(:second)]
+  _ = tray.pass_day(temperature)
+  expect tray.phases() == [:feeding(:second)]
+}
+
+test "in a freezing tray nothing molts or spins, and every worm feels the cold" {
+  stage = each(Stage.molting(:second, 149), Stage.spinning(279))
+  var tray = tray_of(10, stage)
+  _ = tray.pass_day(10)
+  expect tray.worms.map(worm => (worm.stage, worm.strain)) == List.filled(10, (stage, 8))
+}

@@ -117,6 +117,19 @@ pub fn Worm.after_day(self, meal: Leaf, conditions: Conditions) -> Worm {
   claim if @is_feeding() and meal == 0 { result.stage == @stage }
   claim if conditions.temperature <= 13 { result.stage == @stage }
 
+  // Food alone takes it no further than the start of a molt or a cocoon.
+  claim if @stage is :feeding(instar, _) {
+    match result.stage {
+      :feeding(same, _) => same == instar
+      :molting(_, warmth) | :spinning(warmth) => warmth == 0
+      :cocoon => false
+    }
+  }
+
+  // Each degree of cold or heat leaves its mark.
+  claim result.strain >= @strain + max(18 - conditions.temperature, 0)
+  claim result.strain >= @strain + 2 * (conditions.temperature - 28)
+
   // A molt or a cocoon is finished just when the worm has had the warmth for it.
   claim if @stage is :molting(instar, had) {
     warmth = had + pace_at(conditions.temperature)
