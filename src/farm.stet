@@ -6,10 +6,10 @@ import ./calendar { Day, last_day, month_of }
 import ./grove { Grove, Percent, TreeId }
 import ./house { House, same_worms }
 import ./leaf { Leaf, divide, kilogram }
-import ./room { Climate, Room, Setting, TrayId, all_trays, room_of }
+import ./room { Climate, Room, Setting, TrayId, all_trays, room_of, tray_count }
 import ./tray { hatchlings }
 import ./weather { Weather, weather_on }
-import ./worm { Degrees, Fate, pace_at }
+import ./worm { Degrees, Fate, Worm, pace_at }
 
 pub type Farm {
   pub readonly seed: u64,
@@ -74,7 +74,17 @@ pub fn Farm.is_in_use(self, room: Room) -> Bool { room.trays().any(id => not @ho
 // Today in each room, in the order of `Room.all`. A stove is only lit in a room that has worms, and
 // if money is short then the earlier rooms get it.
 pub fn Farm.climates(self) -> List<Climate> {
+  claim result.size == Room.all.size
   claim result.sum(climate => climate.cost) <= @purse
+
+  // Each room is warmed by its own stove, with what the rooms before it have left.
+  claim every at, room in Room.all {
+    result[at] == room.climate(
+      @weather(@day).temperature,
+      if @is_in_use(room) { @stove(room) } else { none },
+      @purse - result[..at].sum(climate => climate.cost),
+    )
+  }
 
   outside = @weather(@day).temperature
   var climates = List<Climate>(), money = @purse
@@ -87,7 +97,13 @@ pub fn Farm.climates(self) -> List<Climate> {
   climates
 }
 
-pub fn Farm.temperature(self, id: TrayId) -> Degrees { @climates()[Int(room_of(id))].temperature }
+pub fn Farm.temperature(self, id: TrayId) -> Degrees {
+  claim every at, room in Room.all {
+    if room == room_of(id) { result == @climates()[at].temperature }
+  }
+
+  @climates()[Int(room_of(id))].temperature
+}
 
 pub fn Farm.ration(self, id: TrayId) -> Leaf { @house.trays[id].ration(pace_at(@temperature(id))) }
 

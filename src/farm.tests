@@ -184,3 +184,23 @@ test "when the season ends, a late batch's cocoons are sold and its stragglers a
   expect (reckoning.unfinished_worms, reckoning.purse) == (500, 11_500)
   expect all_trays().all(id => farm.house.is_vacant(id))
 }
+
+test "each tray's worms live at the temperature of their own room" {
+  var farm = farm_with(all_trays(), :spinning(0))
+  for (room, setting) in [(Room.nursery, 25), (:hall, 22), (:loft, 28), (:cellar, 19)] {
+    farm.set_stove(room, setting)
+  }
+
+  _ = farm.pass_night()
+  for id, warmth in [100, 100, 75, 75, 75, 75, 75, 75, 125, 125, 50, 50] {
+    expect farm.house.trays[id].worms.map(worm => worm.stage)
+      == List.filled(1000, Stage.spinning(warmth))
+  }
+}
+
+test "short money goes to the nursery, then the hall, the loft and the cellar" {
+  var farm = farm_with([0, 2, 8, 10], :feeding(:first, 0))
+  costs = farm.climates().map(climate => climate.cost)
+  farm.purse = costs[0] + costs[1] + Room.loft.charcoal
+  expect farm.climates().map(climate => climate.cost) == [costs[0], costs[1], Room.loft.charcoal, 0]
+}

@@ -42,6 +42,8 @@ pub fn House.lay(edit self, id: TrayId, wanted: Leaf) {
 
 pub fn House.add_worms(edit self, id: TrayId, take worms: List<Worm>) {
   claim @population() == (old self).population() + (old worms).size
+  claim @trays[id].worms == (old @trays)[id].worms + old worms
+  claim @trays == (old @trays).with_item_at(id, @trays[id]) and @basket == old @basket
 
   @trays[id].worms.append(worms)
 }

@@ -18,6 +18,17 @@ pub data Night { picked: Leaf, charcoal: Size, trays: List<TrayNote>, events: Li
 pub fn Farm.pass_night(edit self) -> Night {
   require @standing == :renting
 
+  // Each tray's worms have lived one day, on that tray's leaves and at its own room's temperature.
+  // Only hatchlings join them.
+  claim if old @day < last_day {
+    every id: TrayId {
+      is_joined_by_hatchlings(
+        (old @house).trays[id].survivors((old self).temperature(id)),
+        @house.trays[id].worms,
+      )
+    }
+  }
+
   picked = @picked_today
   climates = @climates()
   charcoal = climates.sum(climate => climate.cost)
@@ -37,9 +48,29 @@ pub fn Farm.pass_night(edit self) -> Night {
   Night { picked, charcoal, trays, events }
 }
 
+spec fn is_joined_by_hatchlings(before: [Worm], after: [Worm]) -> Bool {
+  before.is_prefix_of(after) and every at in before.size..after.size { after[at].is_hatchling() }
+}
+
 fn Farm.rear_worms(edit self, climates: [Climate]) -> List<TrayNote> {
+  require climates.size == Room.all.size
+
+  claim identical(self, Farm { ..old self, house: @house, batches: @batches })
+  claim every id: TrayId {
+    @house.trays[id].worms
+      == (old @house).trays[id].survivors(climates[Int(room_of(id))].temperature)
+  }
+
   var notes = List<TrayNote>()
-  for id in all_trays().filter(each => not @house.is_vacant(each)) {
+  for id in 0..tray_count {
+    invariant every done in 0..id {
+      @house.trays[done].worms
+        == (old @house).trays[done].survivors(climates[Int(room_of(done))].temperature)
+    }
+
+    invariant every later in id..tray_count { @house.trays[later] == (old @house).trays[later] }
+
+    is_vacant = @house.is_vacant(id)
     temperature = climates[Int(room_of(id))].temperature
     tray = @house.trays[id]
     appetite = tray.appetite(pace_at(temperature))
@@ -47,7 +78,9 @@ fn Farm.rear_worms(edit self, climates: [Climate]) -> List<TrayNote> {
     day = @house.pass_day(id, temperature)
     for departure in day.departures { @batches[departure.batch].record(departure.fate) }
     fates = day.departures.map(departure => departure.fate)
-    notes.push(TrayNote { tray: id, appetite, eaten: day.eaten, smothered, fates })
+    if not is_vacant {
+      notes.push(TrayNote { tray: id, appetite, eaten: day.eaten, smothered, fates })
+    }
   }
 
   notes
@@ -81,8 +114,16 @@ fn Farm.sell_cocoons(edit self) -> List<Event> {
 
 // Hatchlings go in the first empty tray, or in the least crowded if there's none.
 fn Farm.hatch_eggs(edit self) -> List<Event> {
+  claim every id: TrayId {
+    is_joined_by_hatchlings((old @house).trays[id].worms, @house.trays[id].worms)
+  }
+
   var hatchings = List<Event>()
   for index in 0..@batches.size {
+    invariant every id: TrayId {
+      is_joined_by_hatchlings((old @house).trays[id].worms, @house.trays[id].worms)
+    }
+
     if @batches[index].status != :ordered or @batches[index].hatch_day != @day { continue }
     id = all_trays().min_by(each => (not @house.is_vacant(each), @house.trays[each].crowding()))
       else panic("the house has trays")

@@ -45,6 +45,10 @@ pub fn Room.climate(self, outside: Outdoors, stove: Setting?, money: Size) -> Cl
   claim result.cost <= money
   claim result.cost == (result.temperature - @unheated(outside)) * @charcoal
 
+  // It's never warmer than its setting, and it's only cooler if another degree can't be paid for.
+  claim @unheated(outside) <= result.temperature <= max(@unheated(outside), stove else 0)
+  claim result.temperature >= (stove else 0) or result.cost + @charcoal > money
+
   unheated = @unheated(outside)
   wanted = if stove is some(setting) { max(setting - unheated, 0) } else { 0 }
   degrees = min(wanted, money / @charcoal)

@@ -89,10 +89,14 @@ pub data Departure { batch: Size, fate: Fate }
 
 pub data TrayDay { eaten: Leaf, departures: List<Departure> }
 
-// Every worm after its own meal and a day at this temperature, with the dead and the cocoons.
+// Every worm after its own meal and a day at this temperature, with the dead and the cocoons. A
+// spec needs a value even if those calls don't return, but then `pass_day` doesn't either.
 pub spec fn Tray.grown(self, temperature: Degrees) -> [Worm] {
   opaque
-  @worms_after(@meals(pace_at(temperature)), temperature)
+  if not (@meals(pace_at(temperature)) returns _) { return [] }
+  meals = @meals(pace_at(temperature))
+  if not (@worms_after(meals, temperature) returns _) { return [] }
+  @worms_after(meals, temperature)
 }
 
 pub spec fn Tray.survivors(self, temperature: Degrees) -> [Worm] {
@@ -161,6 +165,7 @@ fn Tray.worms_after(self, meals: [Leaf], temperature: Degrees) -> List<Worm> {
 // part of it that's moved to another tray is a fair sample.
 pub fn hatchlings(batch: Size, count: Size) -> List<Worm> {
   claim result.size == count
+  claim every worm in result { worm.is_hatchling() and worm.batch == batch }
 
   List.filled_by(count, at => Worm { batch, vigor: at * 37 % 101 })
 }

@@ -64,6 +64,10 @@ pub data Worm {
   strain: Size = 0,  // This never heals, and shows in the cocoon.
 } where is_reachable(stage)
 
+pub spec fn Worm.is_hatchling(self) -> Bool {
+  @stage == :feeding(:first, 0) and @age == 0 and @hunger == 0 and @strain == 0
+}
+
 pub fn Worm.is_feeding(self) -> Bool { @stage is :feeding(_, _) }
 
 pub fn Worm.is_molting(self) -> Bool { @stage is :molting(_, _) }
