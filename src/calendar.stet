@@ -20,6 +20,8 @@ pub type Day = Int where 0 <= it <= last_day
 pub fn Month.first_day(self) -> Int { Month.all[..Int(self)].sum(month => month.days) }
 
 pub fn month_of(day: Day) -> Month {
+  claim result.first_day() <= day < result.first_day() + result.days
+
   Month.all.last_where(month => month.first_day() <= day) else panic("May begins on day 0")
 }
 

@@ -3,7 +3,7 @@ part night, rearranging, winter
 
 import ./batch { Batch, spoon_price }
 import ./calendar { Day, last_day, month_of }
-import ./grove { Grove, Percent, TreeId }
+import ./grove { Grove, Percent, TreeId, has_only_lost_leaves }
 import ./house { House, same_worms }
 import ./leaf { Leaf, divide, kilogram }
 import ./room { Climate, Room, Setting, TrayId, all_trays, room_of, tray_count }
@@ -127,6 +127,23 @@ pub fn Farm.pick(edit self, wanted: Leaf, tree: TreeId?) -> Leaf {
   claim if succeeds {
     @house.leaves() == (old @house).leaves() + result
       and @grove.leaves() == (old @grove).leaves() - result
+  }
+
+  claim has_only_lost_leaves(old @grove, @grove)
+
+  // It takes all that was asked for and can be had, and only from the tree that was named.
+  claim if succeeds {
+    available = if tree is some(id) {
+      (old @grove).trees[id].leaves
+    } else {
+      (old @grove).spare(@keep)
+    }
+
+    result == min(min(wanted, available), (old self).picking_left())
+  }
+
+  claim if tree is some(id) {
+    @grove.trees == (old @grove).trees.with_item_at(id, @grove.trees[id])
   }
 
   amount = min(wanted, @picking_left())

@@ -204,3 +204,11 @@ test "short money goes to the nursery, then the hall, the loft and the cellar" {
   farm.purse = costs[0] + costs[1] + Room.loft.charcoal
   expect farm.climates().map(climate => climate.cost) == [costs[0], costs[1], Room.loft.charcoal, 0]
 }
+
+test "the trees grow at the pace of the month that the day was in" {
+  (day, grams) = each((0, 793), (60, 793), (61, 674), (91, 674), (92, 555), (122, 555), (123, 356))
+  var farm = Farm { ..Farm.new(1), day }
+  _ = farm.pick(800_000, 0)
+  _ = farm.pass_night()
+  expect (farm.grove.trees[0].leaves - 20 * kilogram) / 1000 == grams
+}

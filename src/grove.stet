@@ -30,6 +30,9 @@ pub fn Tree.spare(self, keep: Percent) -> Leaf { max(@leaves - (@crown * keep).c
 pub fn Tree.growth(self, season: Percent) -> Leaf {
   claim result <= @crown - @leaves
 
+  // A tree with fair roots that isn't nearly full always grows something.
+  claim if @roots >= 100 and season >= 10 and 10 * @leaves <= 9 * @crown { result > 0 }
+
   gap = @crown - @leaves
   at_best = (20 * min(@leaves, gap) + gap) / 450
   at_best * (@roots * season) / 100_000
@@ -43,6 +46,8 @@ pub fn Tree.after_day(self, season: Percent) -> Tree {
   claim if @is_alive() and 2 * @leaves >= @crown {
     result.roots >= @roots and result.leaves >= @leaves
   }
+
+  claim if result.is_alive() { result.leaves == @leaves + @growth(season) }
 
   cover = @cover()
   change = if cover >= thriving_from { 3 } else { -max(draining_below - cover, 0).ceil_div(3) }
@@ -98,11 +103,20 @@ pub fn Grove.health(self) -> Percent { @trees.sum(tree => tree.roots) / (10 * tr
 
 pub fn Grove.dead_trees(self) -> Size { @trees.count(tree => not tree.is_alive()) }
 
+// No tree has gained a leaf, and none has been changed in any other way.
+pub spec fn has_only_lost_leaves(before: Grove, after: Grove) -> Bool {
+  every id: TreeId {
+    (was, now) = (before.trees[id], after.trees[id])
+    now.leaves <= was.leaves and now.roots == was.roots and now.crown == was.crown
+  }
+}
+
 // Picks from one tree, down to its bare branches if that's what it takes. Returns what was picked.
 pub fn Grove.pick_tree(edit self, id: TreeId, wanted: Leaf) -> Leaf {
   claim result == min(wanted, (old @trees)[id].leaves)
   claim @trees[id].leaves == (old @trees)[id].leaves - result
   claim @leaves() == (old self).leaves() - result
+  claim has_only_lost_leaves(old self, self) and @trees == (old @trees).with_item_at(id, @trees[id])
 
   picked = min(wanted, @trees[id].leaves)
   @trees[id].leaves -= picked
@@ -113,6 +127,7 @@ pub fn Grove.pick_tree(edit self, id: TreeId, wanted: Leaf) -> Leaf {
 pub fn Grove.pick_evenly(edit self, wanted: Leaf, keep: Percent) -> Leaf {
   claim result == min(wanted, (old self).spare(keep))
   claim @leaves() == (old self).leaves() - result
+  claim has_only_lost_leaves(old self, self)
 
   // No tree that's picked is left with less than it was to keep.
   claim every id, tree in @trees {
@@ -126,7 +141,13 @@ pub fn Grove.pick_evenly(edit self, wanted: Leaf, keep: Percent) -> Leaf {
 }
 
 pub fn Grove.pass_day(edit self, season: Percent) {
+  claim every id: TreeId { @trees[id] == (old @trees)[id].after_day(season) }
+
   @trees = @trees.map(tree => tree.after_day(season))
 }
 
-pub fn Grove.pass_winter(edit self) { @trees = @trees.map(tree => tree.after_winter()) }
+pub fn Grove.pass_winter(edit self) {
+  claim every id: TreeId { @trees[id] == (old @trees)[id].after_winter() }
+
+  @trees = @trees.map(tree => tree.after_winter())
+}

@@ -29,6 +29,17 @@ pub fn Farm.pass_night(edit self) -> Night {
     }
   }
 
+  // Each tree has grown for one day of this month, and after the last day, stood one winter.
+  claim every id: TreeId {
+    grown = (old @grove).trees[id].after_day(month_of(old @day).growth)
+    @grove.trees[id] == if old @day == last_day { grown.after_winter() } else { grown }
+  }
+
+  // A tree that keeps half its leaves is safe, on any night of the year.
+  claim every id, was in (old @grove).trees {
+    if 2 * was.leaves >= was.crown { @grove.trees[id].roots >= was.roots }
+  }
+
   picked = @picked_today
   climates = @climates()
   charcoal = climates.sum(climate => climate.cost)
