@@ -212,3 +212,23 @@ test "the trees grow at the pace of the month that the day was in" {
   _ = farm.pass_night()
   expect (farm.grove.trees[0].leaves - 20 * kilogram) / 1000 == grams
 }
+
+test "the landlord sees what the winter does to trees that were stripped on the last day" {
+  (is_stripped, standing, health) = each((false, Standing.owner, 66), (true, Standing.renting, 44))
+  var farm = farm_on_last_day(house_price)
+  for id in 0..8 { _ = farm.grove.pick_tree(id, 40 * kilogram) }
+  farm.grove.pass_winter()
+  for _ in 0..3 { farm.grove.pass_day(100) }
+  if is_stripped { _ = farm.grove.pick_evenly(200 * kilogram, keep: 0) }
+  expect farm.grove.health() >= health_to_buy
+
+  [:season_ended(reckoning)] = farm.pass_night().events else panic("expected the landlord")
+  expect (farm.standing, reckoning.standing, reckoning.health) == (standing, standing, health)
+}
+
+test "September's leaves don't feed May's worms" {
+  var farm = farm_on_last_day(rent)
+  expect farm.pick(kilogram, none) == kilogram
+  _ = farm.pass_night()
+  expect (farm.year, farm.house.basket) == (2, 0)
+}

@@ -34,6 +34,9 @@ pub fn House.stock(edit self, picked: Leaf) {
 // Makes this the tray's feed for today, in place of any that it had, as far as the basket allows.
 pub fn House.lay(edit self, id: TrayId, wanted: Leaf) {
   claim @leaves() == (old self).leaves() and same_worms(old self, self)
+  claim @trays[id].leaves == min(wanted, old @basket + (old @trays)[id].leaves)
+  claim @trays[id].worms == (old @trays)[id].worms
+  claim @trays == (old @trays).with_item_at(id, @trays[id])
 
   available = @basket + @trays[id].leaves
   @trays[id].leaves = min(wanted, available)
@@ -43,6 +46,7 @@ pub fn House.lay(edit self, id: TrayId, wanted: Leaf) {
 pub fn House.add_worms(edit self, id: TrayId, take worms: List<Worm>) {
   claim @population() == (old self).population() + (old worms).size
   claim @trays[id].worms == (old @trays)[id].worms + old worms
+  claim @trays[id].leaves == (old @trays)[id].leaves
   claim @trays == (old @trays).with_item_at(id, @trays[id]) and @basket == old @basket
 
   @trays[id].worms.append(worms)
@@ -52,6 +56,7 @@ pub fn House.add_worms(edit self, id: TrayId, take worms: List<Worm>) {
 pub fn House.remove_worms(edit self, id: TrayId) -> List<Worm> {
   claim @population() == (old self).population() - result.size
   claim @leaves() == (old self).leaves()
+  claim result == (old @trays)[id].worms and @trays == (old @trays).with_item_at(id, Tray {})
 
   @lay(id, 0)
   replace(edit @trays[id].worms, [])

@@ -40,6 +40,17 @@ pub fn Farm.pass_night(edit self) -> Night {
     if 2 * was.leaves >= was.crown { @grove.trees[id].roots >= was.roots }
   }
 
+  // No worm or leaf is kept over the winter, and the landlord judges the grove that it leaves.
+  claim if old @day == last_day {
+    @has_wintered(old @year)
+  } else {
+    @day == old @day + 1 and @year == old @year and @standing == :renting
+  }
+
+  // What was laid on the trays is gone, and a quarter of the basket has wilted.
+  claim every id: TrayId { @house.trays[id].leaves == 0 }
+  claim if old @day < last_day { @house.basket == (old @house).basket * 3 / 4 }
+
   picked = @picked_today
   climates = @climates()
   charcoal = climates.sum(climate => climate.cost)
@@ -72,6 +83,9 @@ fn Farm.rear_worms(edit self, climates: [Climate]) -> List<TrayNote> {
       == (old @house).trays[id].survivors(climates[Int(room_of(id))].temperature)
   }
 
+  claim every id: TrayId { @house.trays[id].leaves == 0 }
+  claim @house.basket == (old @house).basket
+
   var notes = List<TrayNote>()
   for id in 0..tray_count {
     invariant every done in 0..id {
@@ -79,6 +93,7 @@ fn Farm.rear_worms(edit self, climates: [Climate]) -> List<TrayNote> {
         == (old @house).trays[done].survivors(climates[Int(room_of(done))].temperature)
     }
 
+    invariant every done in 0..id { @house.trays[done].leaves == 0 }
     invariant every later in id..tray_count { @house.trays[later] == (old @house).trays[later] }
 
     is_vacant = @house.is_vacant(id)

@@ -17,18 +17,44 @@ pub data Reckoning { unfinished_worms: Size, purse: Size, health: Percent, stand
 // Whoever buys the house owes no rent for that year.
 fn judge(purse: Size, grove: Grove) -> Standing {
   claim (result == :owner) == (purse >= 50_000 and grove.health() >= 60 and grove.dead_trees() < 4)
-  claim if result == :renting { purse >= rent }
+  claim (result == :evicted_for_trees) == (grove.dead_trees() >= 4)
+  claim (result == :evicted_for_rent) == (purse < 8_000 and grove.dead_trees() < 4)
 
   if grove.dead_trees() >= dead_trees_to_evict { return :evicted_for_trees }
   if purse >= house_price and grove.health() >= health_to_buy { return :owner }
   if purse >= rent { :renting } else { :evicted_for_rent }
 }
 
+spec fn Standing.payment(self) -> Int {
+  match self {
+    :renting => 8_000
+    :owner => 50_000
+    :evicted_for_rent | :evicted_for_trees => 0
+  }
+}
+
+// What's true once a season has ended, given the year that it was.
+spec fn Farm.has_wintered(self, year: Int) -> Bool {
+  @house.basket == 0
+    and (every id: TrayId { @house.is_vacant(id) and @house.trays[id].leaves == 0 })
+    and Size.of(@purse + @standing.payment()) is some(counted)
+    and @standing == judge(counted, @grove)
+    and if @standing == :renting { @year == year + 1 and @day == 0 } else { @year == year }
+}
+
 // Worms that haven't finished are given away, so that their batch's cocoons can be sold. The grove
 // is judged as the winter leaves it, so stripping it on the last day doesn't go unseen.
 fn Farm.end_season(edit self) -> List<Event> {
+  claim @has_wintered(old @year)
+  claim every id: TreeId { @grove.trees[id] == (old @grove).trees[id].after_winter() }
+
   var unfinished_worms = 0
-  for id in all_trays() { unfinished_worms += @clear_tray(id) }
+  for id in 0..tray_count {
+    invariant every done in 0..id { @house.is_vacant(done) and @house.trays[done].leaves == 0 }
+
+    unfinished_worms += @clear_tray(id)
+  }
+
   @house.empty_basket()
   before = copy @grove
   @grove.pass_winter()
