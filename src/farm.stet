@@ -7,7 +7,7 @@ import ./grove { Grove, Percent, TreeId, has_only_lost_leaves }
 import ./house { House, same_worms }
 import ./leaf { Leaf, divide, kilogram }
 import ./room { Climate, Room, Setting, TrayId, all_trays, room_of, tray_count }
-import ./tray { hatchlings }
+import ./tray { Departure, hatchlings }
 import ./weather { Weather, weather_on }
 import ./worm { Degrees, Fate, Worm, pace_at }
 
@@ -25,6 +25,12 @@ pub type Farm {
   stoves: Map<Room, Setting> = Map(),
   picked_today: Leaf = 0,
   fed_by_hand: Set<TrayId> = Set(),  // trays whose feed for today the keeper has chosen
+}
+  // Each batch's count of living worms is what's in the trays, and every worm belongs to a batch.
+  claim every index: Size { @house.headcount(index) == living(@batches, index) }
+
+spec fn living(batches: [Batch], index: Size) -> Int {
+  if index < batches.size { batches[index].living } else { 0 }
 }
 
 pub fn Farm.new(seed: u64) -> Farm { Farm { seed, grove: Grove.new(), house: House.new() } }

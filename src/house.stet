@@ -14,8 +14,15 @@ pub spec fn House.census(self, worm: Worm) -> Int {
   @trays.sum(tray => tray.worms.count(each => each == worm))
 }
 
+// How many of a batch's worms are in the trays.
+pub spec fn House.headcount(self, batch: Size) -> Int {
+  @trays.sum(tray => tray.worms.count(worm => worm.batch == batch))
+}
+
 pub spec fn same_worms(before: House, after: House) -> Bool {
-  every worm: Worm { after.census(worm) == before.census(worm) }
+  (every worm: Worm { after.census(worm) == before.census(worm) })
+    and (every batch: Size { after.headcount(batch) == before.headcount(batch) })
+    and after.population() == before.population()
 }
 
 pub spec fn House.population(self) -> Int { @trays.sum(tray => tray.worms.size) }
@@ -45,6 +52,11 @@ pub fn House.lay(edit self, id: TrayId, wanted: Leaf) {
 
 pub fn House.add_worms(edit self, id: TrayId, take worms: List<Worm>) {
   claim @population() == (old self).population() + (old worms).size
+  claim every batch: Size {
+    @headcount(batch)
+      == (old self).headcount(batch) + (old worms).count(worm => worm.batch == batch)
+  }
+
   claim @trays[id].worms == (old @trays)[id].worms + old worms
   claim @trays[id].leaves == (old @trays)[id].leaves
   claim @trays == (old @trays).with_item_at(id, @trays[id]) and @basket == old @basket
@@ -56,6 +68,10 @@ pub fn House.add_worms(edit self, id: TrayId, take worms: List<Worm>) {
 pub fn House.remove_worms(edit self, id: TrayId) -> List<Worm> {
   claim @population() == (old self).population() - result.size
   claim @leaves() == (old self).leaves()
+  claim every batch: Size {
+    @headcount(batch) == (old self).headcount(batch) - result.count(worm => worm.batch == batch)
+  }
+
   claim result == (old @trays)[id].worms and @trays == (old @trays).with_item_at(id, Tray {})
 
   @lay(id, 0)
@@ -113,6 +129,11 @@ pub fn House.empty_basket(edit self) { @basket = 0 }
 
 pub fn House.pass_day(edit self, id: TrayId, temperature: Degrees) -> TrayDay {
   claim @population() + result.departures.size == (old self).population()
+  claim every batch: Size {
+    @headcount(batch)
+      == (old self).headcount(batch) - result.departures.count(gone => gone.batch == batch)
+  }
+
   claim @leaves() + result.eaten <= (old self).leaves()
   claim @trays[id].worms == (old @trays)[id].survivors(temperature) and @trays[id].leaves == 0
   claim result.departures == (old @trays)[id].departures(temperature)

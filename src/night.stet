@@ -94,6 +94,7 @@ fn Farm.rear_worms(edit self, climates: [Climate]) -> List<TrayNote> {
     }
 
     invariant every done in 0..id { @house.trays[done].leaves == 0 }
+    invariant every index: Size { @house.headcount(index) == living(@batches, index) }
     invariant every later in id..tray_count { @house.trays[later] == (old @house).trays[later] }
 
     is_vacant = @house.is_vacant(id)
@@ -102,7 +103,7 @@ fn Farm.rear_worms(edit self, climates: [Climate]) -> List<TrayNote> {
     appetite = tray.appetite(pace_at(temperature))
     smothered = if tray.leaves > 0 { tray.worms.count(worm => worm.is_molting()) } else { 0 }
     day = @house.pass_day(id, temperature)
-    for departure in day.departures { @batches[departure.batch].record(departure.fate) }
+    record_departures(edit @batches, day.departures)
     fates = day.departures.map(departure => departure.fate)
     if not is_vacant {
       notes.push(TrayNote { tray: id, appetite, eaten: day.eaten, smothered, fates })
@@ -110,6 +111,23 @@ fn Farm.rear_worms(edit self, climates: [Climate]) -> List<TrayNote> {
   }
 
   notes
+}
+
+fn record_departures(edit batches: List<Batch>, departures: [Departure]) {
+  claim batches.size == (old batches).size
+  claim every index: Size {
+    living(batches, index)
+      == living(old batches, index) - departures.count(gone => gone.batch == index)
+  }
+
+  for at, departure in departures {
+    invariant every index: Size {
+      living(batches, index)
+        == living(old batches, index) - departures[..at].count(gone => gone.batch == index)
+    }
+
+    batches[departure.batch].record(departure.fate)
+  }
 }
 
 fn Farm.grow_trees(edit self) -> List<Event> {

@@ -82,7 +82,15 @@ pub fn Farm.give_away(edit self, id: TrayId) -> Size {
 
 fn Farm.clear_tray(edit self, id: TrayId) -> Size {
   worms = @house.remove_worms(id)
-  for worm in worms { @batches[worm.batch].give_one_away() }
+  for at, worm in worms {
+    invariant every index: Size {
+      living(@batches, index)
+        == @house.headcount(index) + worms[at..].count(each => each.batch == index)
+    }
+
+    @batches[worm.batch].give_one_away()
+  }
+
   @forget_feed([id])
   worms.size
 }

@@ -111,6 +111,11 @@ pub spec fn Tray.departures(self, temperature: Degrees) -> [Departure] {
 // Lets the worms eat and live for a day, and then clears out the litter, the dead and the cocoons.
 pub fn Tray.pass_day(edit self, temperature: Degrees) -> TrayDay {
   claim @worms.size + result.departures.size == (old @worms).size
+  claim every batch: Size {
+    @worms.count(worm => worm.batch == batch) + result.departures.count(gone => gone.batch == batch)
+      == (old @worms).count(worm => worm.batch == batch)
+  }
+
   claim result.eaten <= old @leaves and @leaves == 0
 
   // Each worm either stays or departs, once, and none stands in for another.
