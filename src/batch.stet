@@ -47,6 +47,16 @@ pub fn Batch.value(self) -> Size {
   @fine * Grade.fine.price + @fair * Grade.fair.price + @poor * Grade.poor.price
 }
 
+// What has been paid for its eggs and not refunded.
+pub spec fn Batch.paid(self) -> Int {
+  if @status == :canceled { 0 } else { 200 * @spoons }
+}
+
+// What has been received for its cocoons.
+pub spec fn Batch.received(self) -> Int {
+  if @status == :sold { 5 * @fine + 3 * @fair + @poor } else { 0 }
+}
+
 pub fn Batch.cancel(edit self) {
   require @status == :ordered
 

@@ -25,9 +25,21 @@ pub type Farm {
   stoves: Map<Room, Setting> = Map(),
   picked_today: Leaf = 0,
   fed_by_hand: Set<TrayId> = Set(),  // trays whose feed for today the keeper has chosen
+  spent_on_charcoal: Size = 0,
 }
   // Each batch's count of living worms is what's in the trays, and every worm belongs to a batch.
   claim every index: Size { @house.headcount(index) == living(@batches, index) }
+  // The purse matches the ledger, so each order, sale and rent is paid once.
+  claim @purse
+      + paid(@batches)
+      + @spent_on_charcoal
+      + 8_000 * (@year - 1)
+      + (if @standing == :owner { 50_000 } else { 0 })
+    == 3_000 + received(@batches)
+
+spec fn paid(batches: [Batch]) -> Int { batches.sum(batch => batch.paid()) }
+
+spec fn received(batches: [Batch]) -> Int { batches.sum(batch => batch.received()) }
 
 spec fn living(batches: [Batch], index: Size) -> Int {
   if index < batches.size { batches[index].living } else { 0 }
@@ -62,7 +74,8 @@ pub fn Farm.order_eggs(edit self, spoons: Size, hatch_day: Day) {
 }
 
 pub fn Farm.cancel_eggs(edit self, index: Size) {
-  claim if fails { identical(self, old self) }
+  claim fails == ((old @batches).get(index)?.status != :ordered)
+  claim if fails { identical(self, old self) } else { @batches[index].status == :canceled }
 
   if @batches.get(index)?.status != :ordered { fail Refusal.not_on_order }
   @batches[index].cancel()

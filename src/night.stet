@@ -51,10 +51,14 @@ pub fn Farm.pass_night(edit self) -> Night {
   claim every id: TrayId { @house.trays[id].leaves == 0 }
   claim if old @day < last_day { @house.basket == (old @house).basket * 3 / 4 }
 
+  claim result.charcoal == (old self).climates().sum(climate => climate.cost)
+  claim @spent_on_charcoal == old @spent_on_charcoal + result.charcoal
+
   picked = @picked_today
   climates = @climates()
   charcoal = climates.sum(climate => climate.cost)
   @purse -= charcoal
+  @spent_on_charcoal += charcoal
   trays = @rear_worms(climates)
   var events = @grow_trees() + @sell_cocoons()
   @house.wilt()
@@ -115,6 +119,7 @@ fn Farm.rear_worms(edit self, climates: [Climate]) -> List<TrayNote> {
 
 fn record_departures(edit batches: List<Batch>, departures: [Departure]) {
   claim batches.size == (old batches).size
+  claim paid(batches) == paid(old batches) and received(batches) == received(old batches)
   claim every index: Size {
     living(batches, index)
       == living(old batches, index) - departures.count(gone => gone.batch == index)
