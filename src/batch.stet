@@ -57,6 +57,19 @@ pub spec fn Batch.received(self) -> Int {
   if @status == :sold { 5 * @fine + 3 * @fair + @poor } else { 0 }
 }
 
+pub spec fn Batch.is_awaiting_sale(self) -> Bool {
+  @status == :rearing and @living == 0 and @spoons > 0
+}
+
+// How many of its worms have ended this way.
+pub spec fn Batch.tally(self, fate: Fate) -> Int {
+  match fate {
+    :starved => @starved
+    :sickened => @sickened
+    :spun(grade) => @cocoons(grade)
+  }
+}
+
 pub fn Batch.cancel(edit self) {
   require @status == :ordered
 
@@ -73,6 +86,10 @@ pub fn Batch.hatch(edit self) {
 // Records the end of one worm's life.
 pub fn Batch.record(edit self, fate: Fate) {
   require @living > 0
+
+  claim every each: Fate {
+    @tally(each) == (old self).tally(each) + if each == fate { 1 } else { 0 }
+  }
 
   @living -= 1
   match fate {

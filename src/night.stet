@@ -51,6 +51,10 @@ pub fn Farm.pass_night(edit self) -> Night {
   claim every id: TrayId { @house.trays[id].leaves == 0 }
   claim if old @day < last_day { @house.basket == (old @house).basket * 3 / 4 }
 
+  // Each death and each cocoon goes in the ledger once, and a finished batch is sold that night.
+  claim has_recorded(old @batches, @batches, leavers(old @house, (old self).climates(), tray_count))
+  claim every batch in @batches { not batch.is_awaiting_sale() }
+
   claim result.charcoal == (old self).climates().sum(climate => climate.cost)
   claim @spent_on_charcoal == old @spent_on_charcoal + result.charcoal
 
@@ -78,6 +82,28 @@ spec fn is_joined_by_hatchlings(before: [Worm], after: [Worm]) -> Bool {
   before.is_prefix_of(after) and every at in before.size..after.size { after[at].is_hatchling() }
 }
 
+spec fn tally(batches: [Batch], index: Size, fate: Fate) -> Int {
+  if index < batches.size { batches[index].tally(fate) } else { 0 }
+}
+
+// The worms that die or finish tonight in the first `count` trays.
+spec fn leavers(house: House, climates: [Climate], count: Int) -> [Departure] {
+  if count <= 0 or count > tray_count or climates.size != Room.all.size { return [] }
+  id = count - 1
+  leavers(house, climates, id) + house.trays[id].departures(climates[Int(room_of(id))].temperature)
+}
+
+// True if the ledger has gained one entry for each of these, under its own batch and fate.
+spec fn has_recorded(before: [Batch], after: [Batch], gone: [Departure]) -> Bool {
+  every index: Size {
+    every fate: Fate {
+      tally(after, index, fate)
+        == tally(before, index, fate)
+          + gone.count(each => each.batch == index and each.fate == fate)
+    }
+  }
+}
+
 fn Farm.rear_worms(edit self, climates: [Climate]) -> List<TrayNote> {
   require climates.size == Room.all.size
 
@@ -89,6 +115,7 @@ fn Farm.rear_worms(edit self, climates: [Climate]) -> List<TrayNote> {
 
   claim every id: TrayId { @house.trays[id].leaves == 0 }
   claim @house.basket == (old @house).basket
+  claim has_recorded(old @batches, @batches, leavers(old @house, climates, tray_count))
 
   var notes = List<TrayNote>()
   for id in 0..tray_count {
@@ -99,6 +126,7 @@ fn Farm.rear_worms(edit self, climates: [Climate]) -> List<TrayNote> {
 
     invariant every done in 0..id { @house.trays[done].leaves == 0 }
     invariant every index: Size { @house.headcount(index) == living(@batches, index) }
+    invariant has_recorded(old @batches, @batches, leavers(old @house, climates, id))
     invariant every later in id..tray_count { @house.trays[later] == (old @house).trays[later] }
 
     is_vacant = @house.is_vacant(id)
@@ -125,7 +153,10 @@ fn record_departures(edit batches: List<Batch>, departures: [Departure]) {
       == living(old batches, index) - departures.count(gone => gone.batch == index)
   }
 
+  claim has_recorded(old batches, batches, departures)
+
   for at, departure in departures {
+    invariant has_recorded(old batches, batches, departures[..at])
     invariant every index: Size {
       living(batches, index)
         == living(old batches, index) - departures[..at].count(gone => gone.batch == index)
@@ -151,8 +182,14 @@ fn Farm.trees_lost_since(self, before: Grove) -> List<Event> {
 }
 
 fn Farm.sell_cocoons(edit self) -> List<Event> {
+  claim every batch in @batches { not batch.is_awaiting_sale() }
+  claim has_recorded(old @batches, @batches, [])
+
   var sales = List<Event>()
   for index in 0..@batches.size {
+    invariant every done in 0..index { not @batches[done].is_awaiting_sale() }
+    invariant has_recorded(old @batches, @batches, [])
+
     takings = @batches[index].sell_if_finished() else continue
     @purse += takings
     sales.push(:sold(index))
@@ -165,6 +202,11 @@ fn Farm.sell_cocoons(edit self) -> List<Event> {
 fn Farm.hatch_eggs(edit self) -> List<Event> {
   claim every id: TrayId {
     is_joined_by_hatchlings((old @house).trays[id].worms, @house.trays[id].worms)
+  }
+
+  claim has_recorded(old @batches, @batches, [])
+  claim every index, batch in @batches {
+    not batch.is_awaiting_sale() or (old @batches)[index].is_awaiting_sale()
   }
 
   var hatchings = List<Event>()

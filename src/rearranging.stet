@@ -81,6 +81,8 @@ pub fn Farm.give_away(edit self, id: TrayId) -> Size {
 }
 
 fn Farm.clear_tray(edit self, id: TrayId) -> Size {
+  claim has_recorded(old @batches, @batches, [])
+
   worms = @house.remove_worms(id)
   for at, worm in worms {
     invariant every index: Size {

@@ -48,6 +48,8 @@ fn Farm.end_season(edit self) -> List<Event> {
   require @standing == :renting
 
   claim @has_wintered(old @year)
+  claim has_recorded(old @batches, @batches, [])
+  claim every batch in @batches { not batch.is_awaiting_sale() }
   claim every id: TreeId { @grove.trees[id] == (old @grove).trees[id].after_winter() }
 
   var unfinished_worms = 0
