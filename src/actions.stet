@@ -3,6 +3,7 @@ import ./calendar { Day, date_text }
 import ./command { Action }
 import ./farm { Farm, Refusal }
 import ./grove { TreeId }
+import ./house { same_worms }
 import ./leaf { Leaf }
 import ./pages
 import ./plan
@@ -11,6 +12,9 @@ import ./batch { spoon_price }
 import ./wording { Lines, coppers, counted, letters, paragraph, weight }
 
 pub fn perform(edit farm: Farm, action: Action) -> Lines {
+  claim if fails { identical(farm, old farm) }
+  claim action is :give(_) or same_worms((old farm).house, farm.house)
+
   match action {
     :hatch(spoons, day) => hatch(edit farm, spoons, day)
     :cancel(index) => {
@@ -137,13 +141,19 @@ fn split(edit farm: Farm, from: TrayId, others: [TrayId]) -> Lines {
 
 // If the empty trays won't go round, the most crowded get them.
 fn split_crowded(edit farm: Farm) -> Lines {
+  // A refusal partway through would leave the earlier trays split.
+  claim succeeds
+  claim same_worms((old farm).house, farm.house)
+
   crowded = all_trays()
     .filter(id => farm.house.trays[id].crowding() > 100)
     .sorted_by(id => -farm.house.trays[id].crowding())
   if crowded.is_empty() { return ["No tray is crowded. To split one anyway, name it."] }
 
   var lines = Lines()
-  for from in crowded {
+  for at, from in crowded {
+    invariant every later in at..crowded.size { not farm.house.is_vacant(crowded[later]) }
+
     others = farm.trays_to_split_onto(from, none)
     if others.is_empty() {
       lines.push("There's no empty tray left for {letter(from)}.")

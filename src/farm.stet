@@ -149,6 +149,9 @@ pub fn Farm.pick(edit self, wanted: Leaf, tree: TreeId?) -> Leaf {
   }
 
   claim has_only_lost_leaves(old @grove, @grove)
+  claim if tree is none {
+    succeeds or fails Refusal.hands_full or fails Refusal.nothing_to_spare
+  }
 
   // It takes all that was asked for and can be had, and only from the tree that was named.
   claim if succeeds {

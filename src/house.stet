@@ -93,6 +93,9 @@ pub fn House.split(edit self, from: TrayId, others: [TrayId]) {
   require not others.has(from)
 
   claim same_worms(old self, self) and @leaves() == (old self).leaves()
+  claim every id: TrayId {
+    id == from or others.has(id) or @trays[id] == (old @trays)[id]
+  }
 
   for done, to in others {
     @move_last(@trays[from].worms.size / (others.size + 1 - done), from, to)
@@ -115,6 +118,10 @@ fn House.move_last(edit self, count: Size, from: TrayId, to: TrayId) {
   require from != to, count <= @trays[from].worms.size
 
   claim same_worms(old self, self) and @leaves() == (old self).leaves()
+  claim every id: TrayId { id == from or id == to or @trays[id] == (old @trays)[id] }
+  claim @trays[from].worms == (old @trays)[from].worms[..(old @trays)[from].worms.size - count]
+  claim @trays[to].worms
+    == (old @trays)[to].worms + (old @trays)[from].worms[@trays[from].worms.size..]
 
   @lay(from, 0)
   @lay(to, 0)

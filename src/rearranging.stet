@@ -4,9 +4,18 @@ part of farm
 // Where worms are to go. A room, or anywhere, means an empty tray there.
 pub type Place = tray(TrayId) | room(Room) | anywhere
 
+pub spec fn are_different(trays: [TrayId]) -> Bool {
+  every at in 0..trays.size {
+    every later in at + 1..trays.size { trays[at] != trays[later] }
+  }
+}
+
 // The empty trays in a room, or else in the whole house, beginning with those beside `from`. The
 // hall comes next, since it has the most space and the steadiest temperature.
 fn Farm.vacancies(self, from: TrayId, room: Room?) -> List<TrayId> {
+  claim every id in result { @house.is_vacant(id) }
+  claim are_different(result)
+
   all_trays()
     .filter(id => @house.is_vacant(id) and (room is none or room == room_of(id)))
     .sorted_by(id => (room_of(id) != room_of(from), room_of(id) != :hall))
@@ -14,6 +23,11 @@ fn Farm.vacancies(self, from: TrayId, room: Room?) -> List<TrayId> {
 
 fn Farm.destination(self, from: TrayId, place: Place) -> TrayId {
   claim if succeeds { result != from }
+  claim if place is :tray(id) {
+    if id == from or @house.is_vacant(from) { fails } else { succeeds and result == id }
+  } else {
+    fails or @house.is_vacant(result)
+  }
 
   if @house.is_vacant(from) { fail Refusal.tray_is_empty(from) }
   to = match place {
@@ -30,6 +44,17 @@ fn Farm.destination(self, from: TrayId, place: Place) -> TrayId {
 pub fn Farm.merge(edit self, from: TrayId, place: Place) -> TrayId {
   claim same_worms(old @house, @house) and @house.leaves() == (old @house).leaves()
   claim if fails { identical(self, old self) }
+
+  // A tray that has worms can be tipped into any other, and all of them go there.
+  claim if place is :tray(id) and id != from and not (old @house).is_vacant(from) {
+    succeeds and result == id
+  }
+
+  claim if succeeds {
+    @house.is_vacant(from)
+      and @house.trays[result].worms
+        == (old @house).trays[result].worms + (old @house).trays[from].worms
+  }
 
   to = @destination(from, place)
   @house.merge(from, to)
@@ -52,6 +77,9 @@ pub fn Farm.sort(edit self, from: TrayId, place: Place) -> TrayId {
 // The empty trays that it would take to relieve a tray's crowding, or as many as there are. A tray
 // that isn't crowded gets one.
 pub fn Farm.trays_to_split_onto(self, from: TrayId, room: Room?) -> List<TrayId> {
+  claim every id in result { @house.is_vacant(id) }
+  claim are_different(result)
+
   needed = max(@house.trays[from].crowding().ceil_div(100) - 1, 1)
   copy @vacancies(from, room).first_items(needed)
 }
@@ -59,6 +87,16 @@ pub fn Farm.trays_to_split_onto(self, from: TrayId, room: Room?) -> List<TrayId>
 pub fn Farm.split(edit self, from: TrayId, others: [TrayId]) {
   claim same_worms(old @house, @house) and @house.leaves() == (old @house).leaves()
   claim if fails { identical(self, old self) }
+
+  // A tray that has worms can be split onto any empty ones, and the rest are left alone.
+  claim succeeds
+    == (not (old @house).is_vacant(from)
+      and not others.is_empty()
+      and are_different(others)
+      and every id in others { (old @house).is_vacant(id) })
+  claim every id: TrayId {
+    id == from or others.has(id) or @house.trays[id] == (old @house).trays[id]
+  }
 
   if @house.is_vacant(from) { fail Refusal.tray_is_empty(from) }
   if others.is_empty() { fail Refusal.no_empty_tray }

@@ -24,12 +24,20 @@ pub fn Session.is_over(self) -> Bool { @has_quit or @farm.standing != :renting }
 pub fn Session.respond(edit self, line: Str) -> Lines {
   require not @is_over()
 
+  // A line that's blank, mistaken or refused changes nothing: not the farm, the date or the notes.
+  claim Session.obey returned _ or identical(self, old self)
+
   if line.is_blank() { return [] }
   parsed = command.parse(line, @farm.day) catch mistake { return paragraph(mistake.advice) }
   @obey(parsed) catch refusal { paragraph(actions.explain(refusal, @farm)) }
 }
 
 fn Session.obey(edit self, parsed: Command) -> Lines {
+  claim if fails { identical(self, old self) }
+
+  // Nor does reading a page change anything.
+  claim parsed is :act(_) | :next | :tend(_) | :quit or identical(self, old self)
+
   match parsed {
     :act(action) => actions.perform(edit @farm, action)
     :next => {
@@ -61,6 +69,8 @@ fn Session.sleep(edit self) -> Night {
 // Does the daily round until there's news, or a trouble that the player hasn't seen. Returns how
 // many days that was.
 fn Session.tend(edit self, days: Days) -> Days {
+  claim succeeds
+
   for day in 1..=days {
     known = concerns(@farm)
 

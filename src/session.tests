@@ -45,3 +45,31 @@ test "a keeper who raises nothing is turned out" {
   expect game.say("tend 153").contains("He turns you out.")
   expect game.is_over()
 }
+
+test "a line that's refused, or that only reads a page, changes nothing" {
+  var game = Session.new(3)
+  _ = game.say("hatch 1; hatch 1; warm nursery 25; next; pick; feed a 5g; keep 100")
+  before = copy game
+  for (line, reply) in [
+    ("hatch 72057594037927936", "Eggs are 200 a spoonful"),
+    ("hatch 1 2 may", "Eggs can't hatch before tomorrow."),
+    ("cancel 1", "That isn't a batch"),
+    ("cancel 72057594037927936", "That isn't a batch"),
+    ("pick 1kg", "No tree has more than the 100%"),
+    ("feed c 1g", "Tray C is empty."),
+    ("split a c b", "Tray B already has worms"),
+    ("split a c c", "Name each tray only once."),
+    ("merge a nursery", "There's no empty tray"),
+    ("sort a", "The worms in tray A are all in step."),
+    ("give c", "Tray C is empty."),
+    ("warm nursery 33", "A stove can be set"),
+    ("tend 154", "Give a number of days"),
+    ("next week", "Write it as: next"),
+    ("quit now", "Write it as: quit"),
+    ("plan", "Kept at 25°"),
+    ("notes", " 1 May"),
+  ] {
+    expect game.say(line).starts_with(reply)
+    expect game == before
+  }
+}
