@@ -36,6 +36,16 @@ pub type Farm {
       + 8_000 * (@year - 1)
       + (if @standing == :owner { 50_000 } else { 0 })
     == 3_000 + received(@batches)
+  // By day, leaves only move from the trees to the house, and the date and the landlord wait.
+  claim every pub method except [pass_night] {
+    @house.leaves() + @grove.leaves() == (old @house).leaves() + (old @grove).leaves()
+      and has_only_lost_leaves(old @grove, @grove)
+      and @grove.leaves() == (old @grove).leaves() - (@picked_today - old @picked_today)
+      and @day == old @day
+      and @year == old @year
+      and @standing == old @standing
+      and @spent_on_charcoal == old @spent_on_charcoal
+  }
 
 spec fn paid(batches: [Batch]) -> Int { batches.sum(batch => batch.paid()) }
 
@@ -198,6 +208,9 @@ pub fn Farm.shortfall(self) -> Leaf {
 // Lays the rations. If there isn't enough, every tray goes short in the same proportion.
 pub fn Farm.feed_rations(edit self) {
   claim @house.leaves() == (old @house).leaves() and same_worms(old @house, @house)
+
+  // A tray that was fed by hand is left as it is.
+  claim every id in @fed_by_hand { @house.trays[id] == (old @house).trays[id] }
 
   trays = @rationed_trays()
   rations = trays.map(id => @ration(id))

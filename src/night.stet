@@ -55,6 +55,9 @@ pub fn Farm.pass_night(edit self) -> Night {
   claim has_recorded(old @batches, @batches, leavers(old @house, (old self).climates(), tray_count))
   claim every batch in @batches { not batch.is_awaiting_sale() }
 
+  // The worms eat no more than was laid for them.
+  claim result.trays.sum(note => note.eaten) + @house.leaves() <= (old @house).leaves()
+
   claim result.charcoal == (old self).climates().sum(climate => climate.cost)
   claim @spent_on_charcoal == old @spent_on_charcoal + result.charcoal
 
@@ -115,6 +118,7 @@ fn Farm.rear_worms(edit self, climates: [Climate]) -> List<TrayNote> {
 
   claim every id: TrayId { @house.trays[id].leaves == 0 }
   claim @house.basket == (old @house).basket
+  claim result.sum(note => note.eaten) + @house.leaves() <= (old @house).leaves()
   claim has_recorded(old @batches, @batches, leavers(old @house, climates, tray_count))
 
   var notes = List<TrayNote>()
@@ -127,6 +131,7 @@ fn Farm.rear_worms(edit self, climates: [Climate]) -> List<TrayNote> {
     invariant every done in 0..id { @house.trays[done].leaves == 0 }
     invariant every index: Size { @house.headcount(index) == living(@batches, index) }
     invariant has_recorded(old @batches, @batches, leavers(old @house, climates, id))
+    invariant notes.sum(note => note.eaten) + @house.leaves() <= (old @house).leaves()
     invariant every later in id..tray_count { @house.trays[later] == (old @house).trays[later] }
 
     is_vacant = @house.is_vacant(id)
