@@ -1,14 +1,21 @@
 // The account of one batch of eggs, from the order to the sale.
+import ./bounds { most_money }
 import ./calendar { Day }
 import ./worm { Fate, Grade }
 
 pub const eggs_per_spoon = 1000
 pub const spoon_price = 200
 
+// All the eggs that could ever be paid for.
+const most_spoons = most_money / spoon_price
+pub const most_worms = most_spoons * eggs_per_spoon
+
+pub type Spoons = Int where 0 <= it <= most_spoons
+
 pub type Status = ordered | canceled | rearing | sold
 
 pub type Batch {
-  pub readonly spoons: Size,
+  pub readonly spoons: Spoons,
   pub readonly year: Size,
   pub readonly hatch_day: Day,
   pub readonly status: Status = :ordered,
@@ -25,7 +32,7 @@ pub type Batch {
     == if @status is :rearing | :sold { @spoons * eggs_per_spoon } else { 0 }
   claim if @status == :sold { @living == 0 }
 
-pub fn Batch.new(spoons: Size, year: Size, hatch_day: Day) -> Batch {
+pub fn Batch.new(spoons: Spoons, year: Size, hatch_day: Day) -> Batch {
   Batch { spoons, year, hatch_day }
 }
 

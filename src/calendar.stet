@@ -17,6 +17,9 @@ pub const last_day = season_days - 1
 // 0 is 1 May.
 pub type Day = Int where 0 <= it <= last_day
 
+// The rent alone would use up all the money that there can be before this.
+pub type Year = Int where 0 <= it <= 1_000_000
+
 pub fn Month.first_day(self) -> Int { Month.all[..Int(self)].sum(month => month.days) }
 
 pub fn month_of(day: Day) -> Month {

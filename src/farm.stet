@@ -2,7 +2,8 @@
 part night, rearranging, winter
 
 import ./batch { Batch, spoon_price }
-import ./calendar { Day, last_day, month_of }
+import ./bounds { most_takings, starting_purse }
+import ./calendar { Day, Year, last_day, month_of }
 import ./grove { Grove, Percent, TreeId, has_only_lost_leaves }
 import ./house { House, same_worms }
 import ./leaf { Leaf, divide, kilogram }
@@ -11,11 +12,13 @@ import ./tray { Departure, hatchlings }
 import ./weather { Weather, weather_on }
 import ./worm { Degrees, Fate, Worm, pace_at }
 
+type Takings = Int where 0 <= it <= most_takings
+
 pub type Farm {
   pub readonly seed: u64,
-  pub readonly year: Size = 1,
+  pub readonly year: Year = 1,
   pub readonly day: Day = 0,
-  pub readonly purse: Size = 3_000,  // in coppers
+  pub readonly purse: Size = starting_purse,  // in coppers
   pub readonly standing: Standing = :renting,
   pub readonly grove: Grove,
   pub readonly house: House,
@@ -26,6 +29,7 @@ pub type Farm {
   picked_today: Leaf = 0,
   fed_by_hand: Set<TrayId> = Set(),  // trays whose feed for today the keeper has chosen
   spent_on_charcoal: Size = 0,
+  takings: Takings = 0,  // from every sale so far
 }
   // Each batch's count of living worms is what's in the trays, and every worm belongs to a batch.
   claim every index: Size { @house.headcount(index) == living(@batches, index) }
@@ -36,6 +40,7 @@ pub type Farm {
       + 8_000 * (@year - 1)
       + (if @standing == :owner { 50_000 } else { 0 })
     == 3_000 + received(@batches)
+  claim @takings == received(@batches) and @year >= 1
   // By day, leaves only move from the trees to the house, and the date and the landlord wait.
   claim every pub method except [pass_night] {
     @house.leaves() + @grove.leaves() == (old @house).leaves() + (old @grove).leaves()

@@ -196,6 +196,7 @@ fn Farm.sell_cocoons(edit self) -> List<Event> {
     invariant has_recorded(old @batches, @batches, [])
 
     takings = @batches[index].sell_if_finished() else continue
+    @takings = Takings.of(@takings + takings) else bounds.takings_are_too_large()
     @purse += takings
     sales.push(:sold(index))
   }

@@ -1,12 +1,12 @@
 // The weather, which depends only on the seed and the date, so that a forecast is never wrong.
 import random
-import ./calendar { Day, Month, month_of }
+import ./calendar { Day, Month, Year, month_of }
 
 pub type Outdoors = Int where 0 <= it <= 40  // in degrees
 
 pub data Weather { temperature: Outdoors, is_wet: Bool }
 
-pub fn weather_on(seed: u64, year: Size, day: Day) -> Weather {
+pub fn weather_on(seed: u64, year: Year, day: Day) -> Weather {
   // Neighboring days share most of these draws, so cold and heat come in spells.
   var spell = 0
   for offset in 0..4 { spell += dice(seed, year, day + offset).between(-4, 4) }
@@ -15,7 +15,7 @@ pub fn weather_on(seed: u64, year: Size, day: Day) -> Weather {
   Weather { temperature: usual_temperature(day) + spell / 2 - if is_wet { 1 } else { 0 }, is_wet }
 }
 
-fn dice(seed: u64, year: Size, draw: Size) -> random.Rng { random.stream(seed, 1000 * year + draw) }
+fn dice(seed: u64, year: Year, draw: Size) -> random.Rng { random.stream(seed, 1000 * year + draw) }
 
 // Slides from the middle of one month to the middle of the next.
 fn usual_temperature(day: Day) -> Outdoors {
