@@ -1,14 +1,14 @@
 // The whole state of a game, and what the keeper can do in a day. It uses no ports.
 part night, rearranging, winter
 
-import ./batch { Batch, spoon_price }
+import ./batch { Batch, most_worms, spoon_price }
 import ./bounds { most_takings, starting_purse }
 import ./calendar { Day, Year, last_day, month_of }
 import ./grove { Grove, Percent, TreeId, has_only_lost_leaves }
 import ./house { House, same_worms }
 import ./leaf { Leaf, divide, kilogram }
 import ./room { Climate, Room, Setting, TrayId, all_trays, room_of, tray_count }
-import ./tray { Departure, hatchlings }
+import ./tray { Departure, Ration, Tray, hatchlings }
 import ./weather { Weather, weather_on }
 import ./worm { Degrees, Fate, Worm, pace_at }
 
@@ -33,6 +33,8 @@ pub type Farm {
 }
   // Each batch's count of living worms is what's in the trays, and every worm belongs to a batch.
   claim every index: Size { @house.headcount(index) == living(@batches, index) }
+  claim @house.population() == all_living(@batches)
+  claim @house.population() + unhatched(@batches) <= most_worms
   // The purse matches the ledger, so each order, sale and rent is paid once.
   claim @purse
       + paid(@batches)
@@ -41,6 +43,9 @@ pub type Farm {
       + (if @standing == :owner { 50_000 } else { 0 })
     == 3_000 + received(@batches)
   claim @takings == received(@batches) and @year >= 1
+  // No more is picked than the weather allows, so only so much can be left from earlier days.
+  claim @picked_today <= picking_limit(weather_on(@seed, @year, @day))
+  claim @house.leaves() <= 3 * dry_day_picking + @picked_today
   // By day, leaves only move from the trees to the house, and the date and the landlord wait.
   claim every pub method except [pass_night] {
     @house.leaves() + @grove.leaves() == (old @house).leaves() + (old @grove).leaves()
@@ -51,6 +56,16 @@ pub type Farm {
       and @standing == old @standing
       and @spent_on_charcoal == old @spent_on_charcoal
   }
+
+spec fn all_living(batches: [Batch]) -> Int { batches.sum(batch => batch.living) }
+
+pub spec fn unhatched(batches: [Batch]) -> Int {
+  batches.sum(batch => if batch.status == :ordered { 1000 * batch.spoons } else { 0 })
+}
+
+proof fn every_worm_was_paid_for(batches: [Batch]) {
+  claim all_living(batches) + unhatched(batches) <= 5 * paid(batches)
+}
 
 spec fn paid(batches: [Batch]) -> Int { batches.sum(batch => batch.paid()) }
 
@@ -86,6 +101,7 @@ pub fn Farm.order_eggs(edit self, spoons: Size, hatch_day: Day) {
   if spoons > @purse / spoon_price { fail Refusal.cannot_afford }
   @purse -= spoons * spoon_price
   @batches.push(Batch.new(spoons, @year, hatch_day))
+  proof every_worm_was_paid_for(@batches)
 }
 
 pub fn Farm.cancel_eggs(edit self, index: Size) {
@@ -139,16 +155,19 @@ pub fn Farm.temperature(self, id: TrayId) -> Degrees {
   @climates()[Int(room_of(id))].temperature
 }
 
-pub fn Farm.ration(self, id: TrayId) -> Leaf { @house.trays[id].ration(pace_at(@temperature(id))) }
+pub fn Farm.ration(self, id: TrayId) -> Ration {
+  @house.trays[id].ration(pace_at(@temperature(id)))
+}
 
 // How much one person can pick in a day.
 pub const dry_day_picking = 20 * kilogram
 pub const wet_day_picking = 8 * kilogram
 
-pub fn Farm.picking_left(self) -> Leaf {
-  limit = if @weather(@day).is_wet { wet_day_picking } else { dry_day_picking }
-  limit - @picked_today
+fn picking_limit(weather: Weather) -> Leaf {
+  if weather.is_wet { wet_day_picking } else { dry_day_picking }
 }
+
+pub fn Farm.picking_left(self) -> Leaf { picking_limit(@weather(@day)) - @picked_today }
 
 pub fn Farm.set_keep(edit self, keep: Percent) { @keep = keep }
 
@@ -202,6 +221,7 @@ pub fn Farm.pick(edit self, wanted: Leaf, tree: TreeId?) -> Leaf {
 fn Farm.rationed_trays(self) -> List<TrayId> { all_trays().filter(id => not @fed_by_hand.has(id)) }
 
 fn Farm.leaves_for_rations(self) -> Leaf {
+  prove every tray in @house.trays { tray.leaves <= @house.leaves() }
   @house.basket + @rationed_trays().sum(id => @house.trays[id].leaves)
 }
 
@@ -218,7 +238,7 @@ pub fn Farm.feed_rations(edit self) {
   claim every id in @fed_by_hand { @house.trays[id] == (old @house).trays[id] }
 
   trays = @rationed_trays()
-  rations = trays.map(id => @ration(id))
+  rations: List<Leaf> = trays.map(id => @ration(id))
   shares = divide(min(rations.sum(), @leaves_for_rations()), rations)
   for id in trays { @house.lay(id, 0) }
   for at, id in trays { @house.lay(id, shares[at]) }

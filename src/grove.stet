@@ -33,9 +33,12 @@ pub fn Tree.growth(self, season: Percent) -> Leaf {
   // A tree with fair roots that isn't nearly full always grows something.
   claim if @roots >= 100 and season >= 10 and 10 * @leaves <= 9 * @crown { result > 0 }
 
+  @best_growth() * (@roots * season) / 100_000
+}
+
+fn Tree.best_growth(self) -> Leaf {
   gap = @crown - @leaves
-  at_best = (20 * min(@leaves, gap) + gap) / 450
-  at_best * (@roots * season) / 100_000
+  (20 * min(@leaves, gap) + gap) / 450
 }
 
 pub fn Tree.after_day(self, season: Percent) -> Tree {
@@ -64,6 +67,8 @@ pub fn Tree.after_winter(self) -> Tree {
 }
 
 fn Tree.roots_after(self, change: Int) -> Roots {
+  require -1000 <= change <= 1000
+
   if @is_alive() { (@roots + change).clamp(0, 1000) } else { 0 }
 }
 
@@ -81,6 +86,23 @@ pub proof fn leaving_more_never_hurts(less: Tree, more: Tree, season: Percent) {
   claim less.after_day(season).leaves <= more.after_day(season).leaves
   claim less.after_winter().roots <= more.after_winter().roots
   claim less.after_winter().leaves <= more.after_winter().leaves
+
+  // Shading can slow the fuller tree's growth, but never by as much as its lead.
+  lead = more.leaves - less.leaves
+  scaling_keeps_lead(
+    less.best_growth(),
+    more.best_growth(),
+    lead,
+    less.roots * season,
+    more.roots * season,
+  )
+  prove less.growth(season) <= more.growth(season) + lead
+}
+
+proof fn scaling_keeps_lead(a: Int, b: Int, lead: Int, a_scale: Int, b_scale: Int) {
+  require 0 <= a <= b + lead, b >= 0, lead >= 0, 0 <= a_scale <= b_scale <= 100_000
+
+  claim a * a_scale / 100_000 <= b * b_scale / 100_000 + lead
 }
 
 pub const tree_count = 8

@@ -1,11 +1,16 @@
 // All of the trays, and the basket of picked leaves that feeds them.
-import ./leaf { Leaf }
+import ./batch { most_worms }
+import ./leaf { Leaf, kilogram }
 import ./room { TrayId, tray_count }
 import ./tray { Tray, TrayDay }
 import ./worm { Degrees, Worm }
 
 pub type House { pub readonly trays: List<Tray>, pub readonly basket: Leaf }
   where trays.size == tray_count
+  claim @population() <= most_worms and @leaves() <= most_leaves
+
+// With a quarter wilting each night, the basket never gets past four days' picking.
+const most_leaves = 80 * kilogram
 
 pub fn House.new() -> House { House { trays: List.filled(tray_count, Tray {}), basket: 0 } }
 
@@ -33,6 +38,8 @@ pub spec fn House.leaves(self) -> Int { @basket + @trays.sum(tray => tray.leaves
 pub fn House.is_vacant(self, id: TrayId) -> Bool { @trays[id].worms.is_empty() }
 
 pub fn House.stock(edit self, picked: Leaf) {
+  proved require @leaves() + picked <= most_leaves
+
   claim @leaves() == (old self).leaves() + picked and @trays == old @trays
 
   @basket += picked
@@ -51,6 +58,8 @@ pub fn House.lay(edit self, id: TrayId, wanted: Leaf) {
 }
 
 pub fn House.add_worms(edit self, id: TrayId, take worms: List<Worm>) {
+  proved require @population() + worms.size <= most_worms
+
   claim @population() == (old self).population() + (old worms).size
   claim every batch: Size {
     @headcount(batch)
@@ -125,7 +134,9 @@ fn House.move_last(edit self, count: Size, from: TrayId, to: TrayId) {
 
   @lay(from, 0)
   @lay(to, 0)
+  spec had = @trays[from].worms
   moved = @trays[from].worms.split_off(@trays[from].worms.size - count)
+  prove had == @trays[from].worms + moved
   @trays[to].worms.append(moved)
 }
 

@@ -8,6 +8,8 @@ pub const kilogram = 1_000_000
 
 // Divides an amount in proportion to the weights, with nothing lost to rounding.
 pub fn divide(amount: Leaf, weights: [Size]) -> List<Leaf> {
+  proved require weights.sum() <= Int.max_value()
+
   claim result.size == weights.size
   claim result.sum() == if weights.sum() == 0 { 0 } else { amount }
   claim if amount <= weights.sum() {
@@ -25,7 +27,7 @@ pub fn divide(amount: Leaf, weights: [Size]) -> List<Leaf> {
       amount_left <= weight_left and every done in 0..at { shares[done] <= weights[done] }
     }
 
-    share = if weight == 0 { 0 } else { amount_left * weight / weight_left }
+    share = if weight == 0 { 0 } else { Int(i128(amount_left) * weight / weight_left) }
     shares.push(share)
     amount_left -= share
     weight_left -= weight
@@ -36,3 +38,4 @@ pub fn divide(amount: Leaf, weights: [Size]) -> List<Leaf> {
 
 expect divide(10, [1, 0, 1, 1]) == [3, 0, 3, 4]
 expect divide(10, [0, 0]) == [0, 0]
+expect divide(1 << 50, [1 << 50, 3 << 50]) == [1 << 48, 3 << 48]

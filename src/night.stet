@@ -151,6 +151,12 @@ fn Farm.rear_worms(edit self, climates: [Climate]) -> List<TrayNote> {
 }
 
 fn record_departures(edit batches: List<Batch>, departures: [Departure]) {
+  proved require every index: Size {
+    departures.count(gone => gone.batch == index) <= living(batches, index)
+  }
+
+  claim all_living(batches) == all_living(old batches) - departures.size
+  claim unhatched(batches) == unhatched(old batches)
   claim batches.size == (old batches).size
   claim paid(batches) == paid(old batches) and received(batches) == received(old batches)
   claim every index: Size {
@@ -161,6 +167,7 @@ fn record_departures(edit batches: List<Batch>, departures: [Departure]) {
   claim has_recorded(old batches, batches, departures)
 
   for at, departure in departures {
+    invariant all_living(batches) == all_living(old batches) - at
     invariant has_recorded(old batches, batches, departures[..at])
     invariant every index: Size {
       living(batches, index)
@@ -217,6 +224,7 @@ fn Farm.hatch_eggs(edit self) -> List<Event> {
 
   var hatchings = List<Event>()
   for index in 0..@batches.size {
+    invariant @house.population() + unhatched(@batches) <= most_worms
     invariant every id: TrayId {
       is_joined_by_hatchlings((old @house).trays[id].worms, @house.trays[id].worms)
     }
@@ -225,6 +233,7 @@ fn Farm.hatch_eggs(edit self) -> List<Event> {
     id = all_trays().min_by(each => (not @house.is_vacant(each), @house.trays[each].crowding()))
       else panic("the house has trays")
     @batches[index].hatch()
+    prove unhatched(@batches) >= 0
     @house.add_worms(id, hatchlings(index, @batches[index].eggs()))
     hatchings.push(:hatched(index, id))
   }

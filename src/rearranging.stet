@@ -119,20 +119,46 @@ pub fn Farm.give_away(edit self, id: TrayId) -> Size {
 }
 
 fn Farm.clear_tray(edit self, id: TrayId) -> Size {
+  claim identical(self, Farm {
+    ..old self,
+    house: @house,
+    batches: @batches,
+    fed_by_hand: @fed_by_hand,
+  })
+
   claim has_recorded(old @batches, @batches, [])
+  claim @house.trays == (old @house).trays.with_item_at(id, Tray {})
+    and @house.leaves() == (old @house).leaves()
+  claim result == (old @house).trays[id].worms.size
 
   worms = @house.remove_worms(id)
-  for at, worm in worms {
-    invariant every index: Size {
-      living(@batches, index)
-        == @house.headcount(index) + worms[at..].count(each => each.batch == index)
-    }
-
-    @batches[worm.batch].give_one_away()
-  }
-
+  record_gifts(edit @batches, worms)
   @forget_feed([id])
   worms.size
+}
+
+fn record_gifts(edit batches: List<Batch>, worms: [Worm]) {
+  proved require every index: Size {
+    worms.count(worm => worm.batch == index) <= living(batches, index)
+  }
+
+  claim batches.size == (old batches).size and has_recorded(old batches, batches, [])
+  claim paid(batches) == paid(old batches) and received(batches) == received(old batches)
+  claim all_living(batches) == all_living(old batches) - worms.size
+  claim unhatched(batches) == unhatched(old batches)
+  claim every index: Size {
+    living(batches, index) == living(old batches, index) - worms.count(worm => worm.batch == index)
+  }
+
+  for at, worm in worms {
+    invariant all_living(batches) == all_living(old batches) - at
+    invariant every index: Size {
+      living(batches, index)
+        == living(old batches, index) - worms[..at].count(each => each.batch == index)
+    }
+
+    batches[worm.batch].give_one_away()
+  }
 }
 
 // Rearranging puts the trays' leaves back in the basket, so they're due a ration again.

@@ -1,11 +1,12 @@
 // One tray of worms, and how they share the leaves on it.
+import ./batch { most_worms }
 import ./leaf { Leaf, divide }
 import ./worm { Conditions, Degrees, Fate, Pace, Phase, Worm, body, pace_at }
 
 pub data Tray {
   worms: List<Worm> = [],
   leaves: Leaf = 0,  // What has been laid on it today.
-}
+} where worms.size <= most_worms
 
 // How full the tray is, as a percentage. Over 100 is crowded.
 pub fn Tray.crowding(self) -> Size { @worms.sum(worm => space(worm)).ceil_div(tray_space / 100) }
@@ -19,13 +20,17 @@ fn space(worm: Worm) -> Size {
   }
 }
 
-pub fn Tray.appetite(self, pace: Pace) -> Leaf { @worms.sum(worm => worm.appetite(pace)) }
+// The most that all the worms there could ever be would eat in a day.
+pub type Appetite = Int where 0 <= it <= 5_000 * most_worms
+pub type Ration = Int where 0 <= it <= 5_625 * most_worms
+
+pub fn Tray.appetite(self, pace: Pace) -> Appetite { @worms.sum(worm => worm.appetite(pace)) }
 
 // A full day's feed. Leaves never fall quite evenly, so it takes an eighth more than the worms can
 // eat to satisfy the weakest, and that's only if the tray isn't crowded.
-pub fn ration_for(appetite: Leaf) -> Leaf { (appetite * 9).ceil_div(8) }
+pub fn ration_for(appetite: Appetite) -> Ration { (appetite * 9).ceil_div(8) }
 
-pub fn Tray.ration(self, pace: Pace) -> Leaf { ration_for(@appetite(pace)) }
+pub fn Tray.ration(self, pace: Pace) -> Ration { ration_for(@appetite(pace)) }
 
 // How much more or less than a fair share the strongest and weakest worms get, as a percentage.
 type Scramble = Int where 5 <= it <= 80
@@ -39,6 +44,8 @@ fn Tray.scramble(self, pace: Pace) -> Scramble {
 
 // A worm's pull on the leaves. Its share is in proportion to this.
 fn pull(worm: Worm, pace: Pace, scramble: Scramble) -> Size {
+  claim result <= 900_000
+
   worm.appetite(pace) * (100 + scramble * (worm.vigor - 50) / 50)
 }
 
@@ -148,6 +155,7 @@ pub fn Tray.pass_day(edit self, temperature: Degrees) -> TrayDay {
 
 fn Tray.worms_after(self, meals: [Leaf], temperature: Degrees) -> List<Worm> {
   require meals.size == @worms.size
+  require every at, worm in @worms { meals[at] <= worm.appetite(pace_at(temperature)) }
 
   claim result.size == @worms.size
   claim every at, worm in @worms { result[at].age == worm.age + 1 }

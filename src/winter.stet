@@ -45,7 +45,7 @@ spec fn Farm.has_wintered(self, year: Int) -> Bool {
 // Worms that haven't finished are given away, so that their batch's cocoons can be sold. The grove
 // is judged as the winter leaves it, so stripping it on the last day doesn't go unseen.
 fn Farm.end_season(edit self) -> List<Event> {
-  require @standing == :renting
+  require @standing == :renting, @picked_today == 0
 
   claim @has_wintered(old @year)
   claim has_recorded(old @batches, @batches, [])

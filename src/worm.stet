@@ -1,5 +1,6 @@
 // The life of one silkworm. It knows nothing of the date: all that reaches it is a meal and the
 // conditions in its tray.
+import ./bounds
 import ./leaf { Leaf }
 
 // The five ages between molts. `ration` is what a worm eats in a day at 25 degrees, and `need` is
@@ -155,9 +156,20 @@ pub fn Worm.after_day(self, meal: Leaf, conditions: Conditions) -> Worm {
 
   pace = pace_at(conditions.temperature)
   missed = @missed_share(meal, pace)
-  hunger = if missed > 0 { @hunger + missed } else if meal > 0 { @hunger / 2 } else { @hunger }
-  strain = @strain + missed / 12 + @discomfort(conditions)
-  Worm { ..self, stage: advance(@stage, meal, pace), age: @age + 1, hunger, strain }
+  hunger = if missed > 0 {
+    add_up(@hunger, missed)
+  } else if meal > 0 {
+    @hunger / 2
+  } else {
+    @hunger
+  }
+
+  strain = add_up(@strain, missed / 12 + @discomfort(conditions))
+  Worm { ..self, stage: advance(@stage, meal, pace), age: add_up(@age, 1), hunger, strain }
+}
+
+fn add_up(tally: Size, more: Size) -> Size {
+  Size.of(tally + more) else bounds.tally_is_too_large()
 }
 
 // How much of a standard day's ration it wanted and didn't get, as a percentage. A cool worm wants
