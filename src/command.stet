@@ -62,11 +62,11 @@ pub table Verb | usage: Str                | summary: Str {
   quit         | "quit"                    | "leave; the game isn't saved"
 }
 
-// `line` mustn't be blank. Capitals don't matter.
+// Capitals don't matter.
 pub fn parse(line: Str, today: Day) -> Command {
   lower = line.lower_ascii()
   words = lower.words().list()
-  name = words.first() else panic("the line isn't blank")
+  name = words.first() else fail Mistake { advice: "Type help for the commands." }
   verb = Verb.from_name(if name == "move" { "merge" } else { name })
     else fail Mistake { advice: "That isn't a command. Type help for the list." }
   arguments(verb, words[1..], today) else fail Mistake { advice: "Write it as: {verb.usage}" }

@@ -45,6 +45,7 @@ test "a mistake says how to put it right" {
   expect advice("give m") == "The trays are lettered from A to L."
   expect advice("warm hall 33") == "A stove can be set from 14 to 32 degrees, or off."
   expect advice("hatch 0") == "Say how many spoonfuls, as in: hatch 2"
+  expect advice(" ") == "Type help for the commands."
   expect advice("dance") == "That isn't a command. Type help for the list."
 }
 

@@ -20,6 +20,8 @@ pub type Concern =
   | draining(TreeId)
 
 pub fn concerns(farm: Farm) -> List<Concern> {
+  claim every concern in result { concern != :rain_is_coming or farm.day < last_day }
+
   tray_concerns(farm) + room_concerns(farm) + leaf_concerns(farm)
 }
 
@@ -75,6 +77,8 @@ pub fn warnings(farm: Farm) -> Lines {
 }
 
 fn advice(concern: Concern, found: [Concern], farm: Farm) -> Text {
+  require concern != :rain_is_coming or farm.day < last_day
+
   match concern {
     :crowded(_) =>
       "Crowded: {trays_with(found, id => :crowded(id))}. Type split to spread them out."

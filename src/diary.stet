@@ -1,7 +1,10 @@
 // The daily notes: a line for the trays and the trees, and one for each thing that happened.
 import ./batch { Batch }
 import ./calendar { date_text }
-import ./farm { Event, Farm, Night, Reckoning, TrayNote, health_to_buy, house_price, rent }
+import ./farm {
+  Event, Farm, Night, Reckoning, TrayNote, are_about, health_to_buy, house_price, rent,
+}
+import ./leaf { most_leaves }
 import ./room { TrayId, all_trays, letter, room_of }
 import ./wording {
   Lines, columns, coppers, counted, doing, hanging, letters, paragraph, sky, weight,
@@ -10,6 +13,9 @@ import ./worm { Fate, Grade }
 
 // `evening` and `morning` are the farm before and after the night.
 pub fn entry(evening: Farm, night: Night, morning: Farm) -> Lines {
+  proved require are_about(night.events, morning.batches.size)
+  proved require night.trays.sum(note => note.eaten) <= most_leaves
+
   label = "{date_text(evening.day).pad_start(6)}  {sky(evening.weather(evening.day)).pad_end(8)}  "
   (of_trays, of_trees) = (trays(evening, night), trees(evening, night))
   var lines = hanging(label, "{of_trays} {of_trees}")
@@ -24,6 +30,8 @@ pub fn entry(evening: Farm, night: Night, morning: Farm) -> Lines {
 
 // Trays that are doing the same thing are named together.
 fn trays(farm: Farm, night: Night) -> Text {
+  proved require night.trays.sum(note => note.eaten) <= most_leaves
+
   var groups = Map<Text, List<TrayId>>()
   for id in all_trays() {
     match farm.house.trays[id].phases() {
@@ -73,6 +81,8 @@ fn troubles(notes: [TrayNote]) -> List<Text> {
 fn dead(note: TrayNote, cause: Fate) -> Size { note.fates.count(fate => fate == cause) }
 
 fn news(event: Event, farm: Farm) -> Lines {
+  proved require are_about([event], farm.batches.size)
+
   match event {
     :hatched(index, id) => paragraph(
       "At dawn, batch {index + 1} hatches: {counted(farm.batches[index].eggs(), "worm")}, fine as "

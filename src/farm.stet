@@ -221,7 +221,6 @@ pub fn Farm.pick(edit self, wanted: Leaf, tree: TreeId?) -> Leaf {
 fn Farm.rationed_trays(self) -> List<TrayId> { all_trays().filter(id => not @fed_by_hand.has(id)) }
 
 fn Farm.leaves_for_rations(self) -> Leaf {
-  prove every tray in @house.trays { tray.leaves <= @house.leaves() }
   @house.basket + @rationed_trays().sum(id => @house.trays[id].leaves)
 }
 

@@ -1,6 +1,6 @@
 // All of the trays, and the basket of picked leaves that feeds them.
 import ./batch { most_worms }
-import ./leaf { Leaf, kilogram }
+import ./leaf { Leaf, most_leaves }
 import ./room { TrayId, tray_count }
 import ./tray { Tray, TrayDay }
 import ./worm { Degrees, Worm }
@@ -8,9 +8,6 @@ import ./worm { Degrees, Worm }
 pub type House { pub readonly trays: List<Tray>, pub readonly basket: Leaf }
   where trays.size == tray_count
   claim @population() <= most_worms and @leaves() <= most_leaves
-
-// With a quarter wilting each night, the basket never gets past four days' picking.
-const most_leaves = 80 * kilogram
 
 pub fn House.new() -> House { House { trays: List.filled(tray_count, Tray {}), basket: 0 } }
 

@@ -6,6 +6,10 @@ pub type Leaf = Size
 pub const gram = 1_000
 pub const kilogram = 1_000_000
 
+// What a house can have in store. With a quarter wilting each night, that's four days' picking.
+pub const most_leaves = 80 * kilogram
+pub type Stock = Int where 0 <= it <= most_leaves
+
 // Divides an amount in proportion to the weights, with nothing lost to rounding.
 pub fn divide(amount: Leaf, weights: [Size]) -> List<Leaf> {
   proved require weights.sum() <= Int.max_value()

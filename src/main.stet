@@ -1,6 +1,9 @@
 // A House Full of Silkworms. This is the only module that reads or prints.
+must only panic explicitly
+
 import cli
 import io
+import ./bounds
 import ./session { Session }
 
 // Raise silkworms on a mulberry grove. Type one command on each line, beginning with help.
@@ -11,6 +14,9 @@ data Options {
 Options is cli.Cli { seed as "--seed N" }
 
 fn main() -> u8 {
+  // A game can't be saved, so nothing that's typed may crash it.
+  claim never panics except [bounds.takings_are_too_large, bounds.tally_is_too_large]
+
   options = cli.read<Options>("silkworms") catch e { return cli.report(e) }
   var game = Session.new(options.seed else u64(Random.below(1_000_000)))
   for line in game.opening() { Console.print(line) }

@@ -13,6 +13,12 @@ pub data TrayNote {
 // Batches are given by their index.
 pub type Event = hatched(Size, TrayId) | sold(Size) | tree_died(TreeId) | season_ended(Reckoning)
 
+pub spec fn are_about(events: [Event], batch_count: Int) -> Bool {
+  every event in events {
+    if event is :hatched(index, _) | :sold(index) { index < batch_count }
+  }
+}
+
 pub data Night { picked: Leaf, charcoal: Size, trays: List<TrayNote>, events: List<Event> }
 
 pub fn Farm.pass_night(edit self) -> Night {
@@ -57,6 +63,10 @@ pub fn Farm.pass_night(edit self) -> Night {
 
   // The worms eat no more than was laid for them.
   claim result.trays.sum(note => note.eaten) + @house.leaves() <= (old @house).leaves()
+
+  // The season never ends without news, and the news only names batches that exist.
+  claim old @day < last_day or not result.events.is_empty()
+  claim are_about(result.events, @batches.size)
 
   claim result.charcoal == (old self).climates().sum(climate => climate.cost)
   claim @spent_on_charcoal == old @spent_on_charcoal + result.charcoal
@@ -185,6 +195,8 @@ fn Farm.grow_trees(edit self) -> List<Event> {
 }
 
 fn Farm.trees_lost_since(self, before: Grove) -> List<Event> {
+  claim are_about(result, 0)
+
   var deaths = List<Event>()
   for id, tree in @grove.trees {
     if before.trees[id].is_alive() and not tree.is_alive() { deaths.push(:tree_died(id)) }
@@ -196,6 +208,7 @@ fn Farm.trees_lost_since(self, before: Grove) -> List<Event> {
 fn Farm.sell_cocoons(edit self) -> List<Event> {
   claim every batch in @batches { not batch.is_awaiting_sale() }
   claim has_recorded(old @batches, @batches, [])
+  claim are_about(result, @batches.size)
 
   var sales = List<Event>()
   for index in 0..@batches.size {
@@ -221,6 +234,8 @@ fn Farm.hatch_eggs(edit self) -> List<Event> {
   claim every index, batch in @batches {
     not batch.is_awaiting_sale() or (old @batches)[index].is_awaiting_sale()
   }
+
+  claim are_about(result, @batches.size)
 
   var hatchings = List<Event>()
   for index in 0..@batches.size {

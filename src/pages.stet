@@ -95,6 +95,8 @@ fn tray_rows(farm: Farm, id: TrayId) -> List<List<Text>> {
 }
 
 fn ages(worms: [Worm]) -> Text {
+  require not worms.is_empty()
+
   days = worms.map(worm => worm.age).sorted()
   (youngest, oldest) = (days[0], days[days.size - 1])
   if youngest == oldest { "{youngest}" } else { "{youngest}-{oldest}" }
@@ -102,6 +104,8 @@ fn ages(worms: [Worm]) -> Text {
 
 // The best grade that any of them can still make, and how many can.
 fn outlook(worms: [Worm]) -> Text {
+  require not worms.is_empty()
+
   best = Grade.all.first_where(grade => worms.any(worm => worm.grade() == grade))
     else panic("a row has worms")
   count = worms.count(worm => worm.grade() == best)

@@ -1,35 +1,68 @@
 // Looks ahead at the leaves that the worms and the ordered eggs will need.
+import ./batch { most_worms }
 import ./calendar { Day, date_text, last_day, month_of, season_days }
-import ./farm { Farm, dry_day_picking }
+import ./farm { Farm, dry_day_picking, unhatched }
 import ./leaf { Leaf, kilogram }
-import ./tray { ration_for }
+import ./tray { Ration, ration_for }
 import ./wording { Lines, columns, paragraph, weight }
-import ./worm { Conditions, Stage, Worm, pace_at }
+import ./worm { Conditions, Stage, Worm, is_reachable, pace_at }
 
 const assumed = Conditions { temperature: 25 }
 
 pub data Forecast {
-  rations: List<Leaf>,  // for each day of the season
-  unfinished: Size,     // worms that won't be cocoons when it ends
-}
+  rations: List<Ration>,  // for each day of the season
+  unfinished: Size,       // worms that won't be cocoons when it ends
+} where rations.size == season_days
 
-// What would happen if every worm were fully fed at 25 degrees from today on.
-pub fn forecast(farm: Farm) -> Forecast {
-  // Worms that start from the same stage on the same day will eat alike.
-  var groups = Map<(Day, Stage), Int>()
-  for tray in farm.house.trays {
-    for worm in tray.worms { groups.increment((farm.day, worm.stage)) }
+// Worms that start from the same stage on the same day will eat alike.
+data Cohort { first_day: Day, stage: Stage, count: Size } where is_reachable(stage)
+
+spec fn headcount(groups: [Cohort]) -> Int { groups.sum(group => group.count) }
+
+fn cohorts(farm: Farm) -> List<Cohort> {
+  claim headcount(result) == farm.house.population() + unhatched(farm.batches)
+
+  var groups = Map<(Day, Stage), Size>()
+  for id, tray in farm.house.trays {
+    invariant groups.values().sum() == farm.house.trays[..id].sum(each => each.worms.size)
+    invariant every key, _ in groups { is_reachable(key.1) }
+
+    for at, worm in tray.worms {
+      invariant groups.values().sum() == farm.house.trays[..id].sum(each => each.worms.size) + at
+      invariant every key, _ in groups { is_reachable(key.1) }
+
+      groups.get_or_insert((farm.day, worm.stage), 0) += 1
+    }
   }
 
-  for batch in farm.batches {
+  for index, batch in farm.batches {
+    invariant groups.values().sum() == farm.house.population() + unhatched(farm.batches[..index])
+    invariant every key, _ in groups { is_reachable(key.1) }
+
     if batch.status != :ordered { continue }
     groups.get_or_insert((batch.hatch_day, :feeding(:first, 0)), 0) += batch.eggs()
   }
 
+  groups.map(((first_day, stage), count) => Cohort { first_day, stage, count })
+}
+
+// What would happen if every worm were fully fed at 25 degrees from today on.
+pub fn forecast(farm: Farm) -> Forecast {
+  groups = cohorts(farm)
   var appetites = List.filled(season_days, 0), unfinished = 0
-  for (first_day, stage), count in groups {
+  for done, group in groups {
+    invariant 0 <= unfinished <= headcount(groups[..done])
+    invariant every appetite in appetites { 0 <= appetite <= 5_000 * headcount(groups[..done]) }
+
+    Cohort { first_day, stage, count } = group
+    spec counted = headcount(groups[..done])
+    prove counted + count <= most_worms
     var worm = Worm { batch: 0, vigor: 50, stage }
     for day in first_day..season_days {
+      invariant every at, appetite in appetites {
+        0 <= appetite <= 5_000 * (counted + if at < day { count } else { 0 })
+      }
+
       if worm.stage == :cocoon { break }
       meal = worm.appetite(pace_at(assumed.temperature))
       appetites[day] += count * meal

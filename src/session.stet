@@ -24,6 +24,8 @@ pub fn Session.is_over(self) -> Bool { @has_quit or @farm.standing != :renting }
 pub fn Session.respond(edit self, line: Str) -> Lines {
   require not @is_over()
 
+  claim terminates
+
   // A line that's blank, mistaken or refused changes nothing: not the farm, the date or the notes.
   claim Session.obey returned _ or identical(self, old self)
 
@@ -33,6 +35,8 @@ pub fn Session.respond(edit self, line: Str) -> Lines {
 }
 
 fn Session.obey(edit self, parsed: Command) -> Lines {
+  require @farm.standing == :renting
+
   claim if fails { identical(self, old self) }
 
   // Nor does reading a page change anything.
@@ -60,6 +64,10 @@ fn Session.obey(edit self, parsed: Command) -> Lines {
 }
 
 fn Session.sleep(edit self) -> Night {
+  require @farm.standing == :renting
+
+  claim @farm.standing == :renting or not result.events.is_empty()
+
   evening = copy @farm
   night = @farm.pass_night()
   @diary.push(diary.entry(evening, night, @farm))
@@ -69,9 +77,13 @@ fn Session.sleep(edit self) -> Night {
 // Does the daily round until there's news, or a trouble that the player hasn't seen. Returns how
 // many days that was.
 fn Session.tend(edit self, days: Days) -> Days {
+  require @farm.standing == :renting
+
   claim succeeds
 
   for day in 1..=days {
+    invariant @farm.standing == :renting
+
     known = concerns(@farm)
 
     // If there's nothing to pick, the worms go short, and the notes say so.

@@ -1,11 +1,11 @@
 // One tray of worms, and how they share the leaves on it.
 import ./batch { most_worms }
-import ./leaf { Leaf, divide }
+import ./leaf { Leaf, Stock, divide }
 import ./worm { Conditions, Degrees, Fate, Pace, Phase, Worm, body, pace_at }
 
 pub data Tray {
   worms: List<Worm> = [],
-  leaves: Leaf = 0,  // What has been laid on it today.
+  leaves: Stock = 0,  // What has been laid on it today.
 } where worms.size <= most_worms
 
 // How full the tray is, as a percentage. Over 100 is crowded.
@@ -67,6 +67,8 @@ pub fn Tray.meals(self, pace: Pace) -> List<Leaf> {
 
 // The phases that its worms are in, youngest first.
 pub fn Tray.phases(self) -> List<Phase> {
+  claim every phase in result { @worms.any(worm => worm.phase() == phase) }
+
   Set.of(@worms.map(worm => worm.phase())).keys().sorted_by(phase => phase.order())
 }
 

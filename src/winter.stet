@@ -48,6 +48,7 @@ fn Farm.end_season(edit self) -> List<Event> {
   require @standing == :renting, @picked_today == 0
 
   claim @has_wintered(old @year)
+  claim not result.is_empty() and are_about(result, @batches.size)
   claim has_recorded(old @batches, @batches, [])
   claim every batch in @batches { not batch.is_awaiting_sale() }
   claim every id: TreeId { @grove.trees[id] == (old @grove).trees[id].after_winter() }
@@ -75,6 +76,7 @@ fn Farm.end_season(edit self) -> List<Event> {
   match @standing {
     :renting => {
       @purse -= rent
+      prove paid(@batches) >= 0
       @year += 1
       @day = 0
     }

@@ -45,7 +45,7 @@ pub type Stage =
   | cocoon
 
 // False for a stage that a worm would already have moved on from.
-fn is_reachable(stage: Stage) -> Bool {
+pub fn is_reachable(stage: Stage) -> Bool {
   match stage {
     :feeding(instar, eaten) => eaten < instar.need
     :molting(_, warmth) => warmth < molt_warmth
