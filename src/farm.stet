@@ -248,6 +248,12 @@ pub fn Farm.feed_by_hand(edit self, id: TrayId, amount: Leaf?) {
   claim if fails { identical(self, old self) }
   claim @house.leaves() == (old @house).leaves() and same_worms(old @house, @house)
 
+  claim fails == (old @house).is_vacant(id)
+  claim if succeeds {
+    @house.trays[id].leaves
+      == min(amount else (old self).ration(id), (old @house).basket + (old @house).trays[id].leaves)
+  }
+
   if @house.is_vacant(id) { fail Refusal.tray_is_empty(id) }
   @house.lay(id, amount else @ration(id))
   @fed_by_hand.add(id)

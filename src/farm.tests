@@ -232,3 +232,27 @@ test "September's leaves don't feed May's worms" {
   _ = farm.pass_night()
   expect (farm.year, farm.house.basket) == (2, 0)
 }
+
+type FirstTrays = Int where 0 <= it <= 3
+type Grams = Int where 0 <= it <= 1500
+
+test "feeding lays every ration if it can, and otherwise cuts them all alike" (
+  picked: Grams,
+  by_hand: (FirstTrays, Grams)?,
+) {
+  var farm = farm_with([0, 1, 2, 3], :feeding(:third, 0))
+  _ = farm.merge(3, :tray(2))
+  farm.split(0, [3])
+  _ = farm.pick(picked * 1000, none)
+  if by_hand is some((id, grams)) { farm.feed_by_hand(id, grams * 1000) }
+  due = all_trays().filter(id => by_hand?.0 != id)
+  (available, needed) = (farm.house.basket, due.sum(id => farm.ration(id)))
+
+  farm.feed_rations()
+  expect farm.house.basket == max(available - needed, 0)
+  for id in due {
+    // Rounding can pass a milligram on from each of the other three.
+    fair = farm.ration(id) * min(available, needed) / needed
+    expect (farm.house.trays[id].leaves - fair).abs() <= if available < needed { 3 } else { 0 }
+  }
+}

@@ -52,3 +52,13 @@ test "leaves wilt in the basket" {
   house.wilt()
   expect house.basket == 750
 }
+
+type Others = Int where 1 <= it < tray_count
+
+test "a split of any size is even to within one worm" (count: u8, others: Others) {
+  var house = House.new()
+  house.put(0, count, :feeding(:third, 5))
+  house.split(0, List.filled_by(others, at => at + 1))
+  least = Int(count) / (others + 1)
+  for tray in house.trays[..others + 1] { expect least <= tray.worms.size <= least + 1 }
+}

@@ -113,6 +113,11 @@ pub fn Farm.split(edit self, from: TrayId, others: [TrayId]) {
 // Gives a tray's worms to a neighbor, for nothing. Returns how many there were.
 pub fn Farm.give_away(edit self, id: TrayId) -> Size {
   claim if fails { identical(self, old self) }
+  claim fails == (old @house).is_vacant(id)
+  claim if succeeds {
+    result == (old @house).trays[id].worms.size
+      and @house.trays == (old @house).trays.with_item_at(id, Tray {})
+  }
 
   if @house.is_vacant(id) { fail Refusal.tray_is_empty(id) }
   @clear_tray(id)

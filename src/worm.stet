@@ -97,6 +97,7 @@ pub fn Phase.order(self) -> Int {
 pub fn Worm.appetite(self, pace: Pace) -> Leaf {
   claim if not @is_feeding() or pace == 0 { result == 0 }
   claim result <= 5_000
+  claim if @is_feeding() and pace >= 8 { result > 0 }
 
   :feeding(instar, eaten) = @stage else return 0
   min(instar.ration * pace / 100, instar.need - eaten)
