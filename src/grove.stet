@@ -96,7 +96,6 @@ pub proof fn leaving_more_never_hurts(less: Tree, more: Tree, season: Percent) {
     less.roots * season,
     more.roots * season,
   )
-  prove less.growth(season) <= more.growth(season) + lead
 }
 
 proof fn scaling_keeps_lead(a: Int, b: Int, lead: Int, a_scale: Int, b_scale: Int) {

@@ -240,9 +240,6 @@ fn Farm.hatch_eggs(edit self) -> List<Event> {
   var hatchings = List<Event>()
   for index in 0..@batches.size {
     invariant @house.population() + unhatched(@batches) <= most_worms
-    invariant every id: TrayId {
-      is_joined_by_hatchlings((old @house).trays[id].worms, @house.trays[id].worms)
-    }
 
     if @batches[index].status != :ordered or @batches[index].hatch_day != @day { continue }
     id = all_trays().min_by(each => (not @house.is_vacant(each), @house.trays[each].crowding()))

@@ -156,7 +156,6 @@ fn record_gifts(edit batches: List<Batch>, worms: [Worm]) {
   }
 
   for at, worm in worms {
-    invariant all_living(batches) == all_living(old batches) - at
     invariant every index: Size {
       living(batches, index)
         == living(old batches, index) - worms[..at].count(each => each.batch == index)

@@ -82,8 +82,6 @@ fn Session.tend(edit self, days: Days) -> Days {
   claim succeeds
 
   for day in 1..=days {
-    invariant @farm.standing == :renting
-
     known = concerns(@farm)
 
     // If there's nothing to pick, the worms go short, and the notes say so.

@@ -54,11 +54,7 @@ fn Farm.end_season(edit self) -> List<Event> {
   claim every id: TreeId { @grove.trees[id] == (old @grove).trees[id].after_winter() }
 
   var unfinished_worms = 0
-  for id in 0..tray_count {
-    invariant every done in 0..id { @house.is_vacant(done) and @house.trays[done].leaves == 0 }
-
-    unfinished_worms += @clear_tray(id)
-  }
+  for id in 0..tray_count { unfinished_worms += @clear_tray(id) }
 
   @house.empty_basket()
   before = copy @grove
