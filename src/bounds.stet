@@ -9,5 +9,5 @@ pub const most_money = starting_purse + most_takings
 
 pub fn takings_are_too_large() -> never { panic("the keeper has earned over a billion coppers") }
 
-// It would take far longer than a worm has, but only the end of the season stops it.
+// No worm gets near this in a season's 153 days, but that isn't proved.
 pub fn tally_is_too_large() -> never { panic("a worm's age, hunger or strain has passed 2^56") }

@@ -44,6 +44,7 @@ test "a mistake says how to put it right" {
   expect advice("merge a") == "Write it as: merge TRAY WHERE"
   expect advice("give m") == "The trays are lettered from A to L."
   expect advice("warm hall 33") == "A stove can be set from 14 to 32 degrees, or off."
+  expect advice(each("pick from 0", "pick from 9")) == "The trees are numbered from 1 to 8."
   expect advice("hatch 0") == "Say how many spoonfuls, as in: hatch 2"
   expect advice(" ") == "Type help for the commands."
   expect advice("dance") == "That isn't a command. Type help for the list."

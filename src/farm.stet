@@ -34,6 +34,7 @@ pub type Farm {
   // Each batch's count of living worms is what's in the trays, and every worm belongs to a batch.
   claim every index: Size { @house.headcount(index) == living(@batches, index) }
   claim @house.population() == all_living(@batches)
+  // There are no more worms and eggs than money could buy, so sums over them can't overflow.
   claim @house.population() + unhatched(@batches) <= most_worms
   // The purse matches the ledger, so each order, sale and rent is paid once.
   claim @purse

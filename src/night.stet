@@ -68,6 +68,7 @@ pub fn Farm.pass_night(edit self) -> Night {
   claim old @day < last_day or not result.events.is_empty()
   claim are_about(result.events, @batches.size)
 
+  // The stoves are paid for once, at today's cost.
   claim result.charcoal == (old self).climates().sum(climate => climate.cost)
   claim @spent_on_charcoal == old @spent_on_charcoal + result.charcoal
 

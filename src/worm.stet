@@ -235,6 +235,7 @@ pub type Fate = starved | sickened | spun(Grade)
 // How its life has ended, or none if it goes on.
 pub fn Worm.fate(self) -> Fate? {
   claim if result is some(:spun(_)) { @stage == :cocoon }
+  claim if @stage == :cocoon { result is not none }
 
   if @hunger >= 300 + 2 * @vigor { return :starved }
   if @strain >= 80 + @vigor / 2 { return :sickened }
