@@ -8,6 +8,8 @@ SPEC.md is a short brief, so these were decided here, and the owner may want the
   give the same game.
 - **Do eggs count as worms that need warmth?** No. The egg seller incubates them, so they hatch on
   exactly the date that you choose.
+- **Can a game go on forever?** Nearly. There's no last year, but the program stops with a panic
+  once a keeper has earned a billion coppers in all, which would take some 2,000 years.
 
 ## Rules that must always hold
 1. A worm grows only by the leaves that it eats itself, and gets through a molt only by the warmth
@@ -18,6 +20,7 @@ SPEC.md is a short brief, so these were decided here, and the owner may want the
 5. Leaving more on a tree never leaves it worse off, and a tree that keeps half its leaves is safe.
 6. Every worm that hatches is accounted for, and each cocoon is graded and paid for once.
 7. A command that's refused changes nothing, and I never spend money that I don't have.
+8. Nothing that I type crashes the game, since it can't be saved.
 
 ## Other rules
 The game's own `guide` gives the numbers for worms, warmth, picking, trees and prices.

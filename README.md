@@ -21,31 +21,45 @@ hand, use `pick`, `feed` and `next`. When trays get crowded or out of step, `spl
 `sort` them. `help` lists every command, and `guide` explains worms, warmth and trees.
 
 ## What's proved
-These hold for every call that returns. It isn't proved that nothing panics.
-- In a day, each worm in a tray grows by exactly its own meal. An eating worm that gets nothing
-  stays as it was, no worm advances at 13° or less, and a molt or a cocoon is finished just when
-  the worm has had the warmth for it.
-- A molting worm's meal is nothing, and a tray's worms never eat more than was laid on it.
-- Splitting, merging and sorting leave exactly the same worms in the house, in number, age and all
-  else.
-- Picking adds to the house just what the grove loses. Feeding and rearranging trays neither make
-  nor lose leaves.
-- A living tree with half its crown loses no leaves or roots overnight, and no roots over the
+- **Worms.** In a night, each worm that stays is the same worm, a day older and grown by exactly its
+  own meal, at the temperature of its own room. Only new hatchlings join them. An eating worm that
+  gets nothing doesn't grow, none advances at 13° or less, and cold and heat always leave their
+  mark. A molt can't be skipped, and it or a cocoon is finished just when the worm has had the
+  warmth for it.
+- **Meals.** A molting worm eats nothing, and a tray's worms never eat more than was laid on it.
+- **Rearranging.** No action but `give` changes the house's worms, in number, age or anything else.
+  A tray that has worms can be merged into any other, and they all go there. It can be split onto
+  any empty ones, and the rest are left alone.
+- **Leaves.** Every action adds to the house just what the grove loses, and does nothing else to a
+  tree. Picking from a named tree touches no other. Overnight the trays are cleared and a quarter
+  of the basket wilts.
+- **Trees.** Each night, each tree grows for one day of that month, and after 30 September it stands
+  one winter. A living tree with half its crown loses no leaves to a day, and no roots to a day or a
   winter. Leaving more on a tree never gives it fewer leaves or weaker roots later.
-- A batch's counts of living, dead, given away and graded always add up to the eggs that hatched,
-  and it's sold only when none are living, at 5, 3 and 1 coppers by grade.
-- A refused order, cancellation, pick, hand feed, split, merge, sort or gift changes nothing. Eggs
-  are refused just when their date has passed or you can't pay, and stoves never burn more than
-  you have.
+- **Batches.** A batch's count of living worms always matches the trays, and with its dead, given
+  away and graded it adds up to the eggs that hatched. Each death and cocoon is recorded once, under
+  its own batch and grade. A batch is sold on the night that its last worm goes, and not before.
+- **Money.** The purse is always the first 3,000 coppers, plus sales at 5, 3 and 1 by grade, less
+  eggs, charcoal, each year's rent and the house. It never goes below zero. An order for eggs is
+  refused just when its date has passed or you can't pay.
+- **The season's end.** No worm or picked leaf is kept over the winter. The landlord judges the
+  grove as the winter leaves it, and the purse after the last sale.
+- **Refusals.** A line that's blank, mistaken or refused changes nothing, and nor does reading a
+  page.
+- **Crashes.** No line can make the game hang or panic, with two exceptions, which are in
+  src/bounds.stet. It panics if you earn over a billion coppers, or if a worm's age, hunger or strain
+  passes 2^56. This supposes that memory doesn't run out, that output can be written, and that some
+  unproved library code works as its authors say.
 
 ## What's only tested
-- That each worm gets its own room's temperature, that a batch's count of living worms matches the
-  trays, and that the purse matches the ledger, so that each sale is paid once.
-- That a fair split, merge or sort is allowed, and moves the worms that it should.
-- That a full ration satisfies every worm, that shortage and crowding put them out of step, and
-  how hardship decides deaths and grades.
-- The weather, the plan, the end of the season, reading commands, and all that's printed.
+The proofs follow these wherever they lead, and don't say that they're right.
+- The numbers: the weather, each room's trays and unheated temperature, a worm's pace and appetite,
+  how much a tree grows in each month, and how the grove's health is worked out.
+- How leaves are shared among trays and among worms: that a full ration satisfies every worm, and
+  that shortage and crowding put them out of step.
+- How hardship decides deaths and grades, and that eggs hatch on their date.
+- That a split is even, that a sort is allowed and moves the right worms, and which empty trays are
+  chosen.
+- That a line is read as the command that it means, and that the command is carried out.
+- When `tend` stops, the plan, and all that's printed.
 - The balance: scripted keepers show that care wins, stripping the trees loses and sorting pays.
-
-That the purse and every weight stay at zero or above is in their types, and is checked at run time
-wherever it isn't proved.
