@@ -73,3 +73,10 @@ test "a line that's refused, or that only reads a page, changes nothing" {
     expect game == before
   }
 }
+
+test "moving worms to a cold room is warned of before they're tended there" {
+  var game = Session.new(3)
+  _ = game.say("hatch 1; warm nursery 25; next; tend 2")
+  expect game.say("merge a cellar")
+    .ends_with("! The cellar is too cold for worms. Try: warm cellar 25")
+}
