@@ -1,3 +1,6 @@
+import ./calendar
+import ./room
+
 fn Session.say(edit self, lines: Str) -> Text {
   var printed = Lines()
   for line in lines.split(';') { printed += @respond(line) }
@@ -79,4 +82,42 @@ test "moving worms to a cold room is warned of before they're tended there" {
   _ = game.say("hatch 1; warm nursery 25; next; tend 2")
   expect game.say("merge a cellar")
     .ends_with("! The cellar is too cold for worms. Try: warm cellar 25")
+}
+
+type Few = Int where 1 <= it <= 4
+type FirstTrays = Int where 0 <= it <= 3
+
+// Most generated commands name empty trays, so there are also some that keep to the first few.
+type Move =
+  | any_action(command.Action)
+  | hatch(Few)
+  | merge(FirstTrays, FirstTrays)
+  | move(FirstTrays, room.Room)
+  | stove_off(room.Room)
+  | tend(Few)
+
+fn Move.command(self, today: Int) -> Command {
+  match self {
+    :any_action(action) => :act(action)
+    :hatch(spoons) => :act(:hatch(spoons, min(today + 1, calendar.last_day)))
+    :merge(from, to) => :act(:merge(from, :tray(to)))
+    :move(from, to) => :act(:merge(from, :room(to)))
+    :stove_off(place) => :act(:warm(place, none))
+    :tend(days) => :tend(days)
+  }
+}
+
+// `tend` doesn't stop for a trouble that was there when it began, so each must have been shown.
+test "no trouble begins without a warning" (seed: u64, moves: List<Move>) {
+  set_time_limit(120s)
+  var game = Session.new(seed)
+  _ = game.say("hatch 1; hatch 1; warm nursery 25; next")
+  for move in moves {
+    before = concerns(game.farm)
+    reply = game.obey(move.command(game.farm.day)) catch _ { [] }
+    if game.is_over() { return }
+    if concerns(game.farm).any(trouble => not before.has(trouble)) {
+      expect reply.join("\n").ends_with(concern.warnings(game.farm).join("\n"))
+    }
+  }
 }
