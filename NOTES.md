@@ -39,6 +39,7 @@ The game's own `guide` gives the numbers for worms, warmth, picking, trees and p
 - `split` uses empty trays in the same room first, and then in the hall. The most crowded tray is
   served first. `move` is another word for `merge`.
 - `sort` moves the molting worms if others are eating, and otherwise those that are furthest ahead.
+- Warnings are shown each morning, and again after any action that brings on a new one.
 - `tend` stops for a hatching, a sale, a death, the season's end or a warning that's new.
 - Worms that haven't finished on 30 September are given away, and their batch's cocoons are sold.
 - The landlord judges the grove after winter's toll. Whoever can buy the house does so, and owes no

@@ -1,7 +1,7 @@
 // One game, as a conversation: a line goes in, and lines come out.
 import ./actions
 import ./command { Command, Days }
-import ./concern { concerns }
+import ./concern { Concern, concerns }
 import ./diary
 import ./farm { Farm, Night }
 import ./manual
@@ -43,7 +43,11 @@ fn Session.obey(edit self, parsed: Command) -> Lines {
   claim parsed is :act(_) | :next | :tend(_) | :quit or identical(self, old self)
 
   match parsed {
-    :act(action) => actions.perform(edit @farm, action)
+    :act(action) => {
+      known = concerns(@farm)
+      reply = actions.perform(edit @farm, action)
+      if @has_new_trouble(known) { reply + concern.warnings(@farm) } else { reply }
+    }
     :next => {
       _ = @sleep()
       @wake(1)
@@ -88,10 +92,15 @@ fn Session.tend(edit self, days: Days) -> Days {
     _ = @farm.pick(@farm.shortfall(), none) catch :hands_full | :nothing_to_spare { 0 }
     @farm.feed_rations()
     night = @sleep()
-    if has_news(night) or concerns(@farm).any(concern => not known.has(concern)) { return day }
+    if has_news(night) or @has_new_trouble(known) { return day }
   }
 
   days
+}
+
+// Each trouble is shown as soon as it begins, by night or by day, so those from before are known.
+fn Session.has_new_trouble(self, known: [Concern]) -> Bool {
+  concerns(@farm).any(trouble => not known.has(trouble))
 }
 
 fn has_news(night: Night) -> Bool {
