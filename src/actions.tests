@@ -44,3 +44,18 @@ test "a bare split relieves every crowded tray" {
   expect farm.reply("split").starts_with("You spread tray A over A B.")
   expect farm.house.trays.all(tray => tray.crowding() <= 100)
 }
+
+test "a split relieves a tray that holds both large worms and small ones" {
+  var farm = hatched_farm()
+  _ = farm.reply("split a c d e")
+  for line in ["give d", "give e", "warm hall 25", "hatch 2 21 may"] { _ = farm.reply(line) }
+  while farm.day < 20 {
+    for line in ["pick", "feed"] { _ = farm.reply(line) }
+    _ = farm.pass_night()
+  }
+
+  // Tray A gets 1,000 worms that are molting to the fifth instar, and then 2,000 hatchlings.
+  for line in ["merge c a", "merge b a"] { _ = farm.reply(line) }
+  expect farm.reply("split").starts_with("You spread tray A over A-C.")
+  expect farm.house.trays[..3].map(tray => tray.crowding()) == [70, 70, 70]
+}
