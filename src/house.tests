@@ -1,5 +1,5 @@
 import ./tray { hatchlings }
-import ./worm { Stage }
+import ./worm { Instar, Stage }
 
 fn House.put(edit self, id: TrayId, count: Size, stage: Stage) {
   @add_worms(id, hatchlings(0, count).map(worm => Worm { ..worm, stage }))
@@ -61,4 +61,21 @@ test "a split of any size is even to within one worm" (count: u8, others: Others
   house.split(0, List.filled_by(others, at => at + 1))
   least = Int(count) / (others + 1)
   for tray in house.trays[..others + 1] { expect least <= tray.worms.size <= least + 1 }
+}
+
+// A group with no instar is spinning.
+test "a split leaves the trays equally full, whatever worms were mixed in it" (
+  groups: List<(Instar?, u8)>,
+  others: Others,
+) {
+  var house = House.new()
+  for (instar, count) in groups {
+    house.put(0, count, if instar is some(age) { :feeding(age, 0) } else { :spinning(0) })
+  }
+
+  fair = house.trays[0].crowding().ceil_div(others + 1)
+  house.split(0, List.filled_by(others, at => at + 1))
+
+  // Worms come whole, and the percentage is rounded up.
+  for tray in house.trays[..others + 1] { expect (tray.crowding() - fair).abs() <= 1 }
 }
