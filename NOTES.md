@@ -37,7 +37,8 @@ The game's own `guide` gives the numbers for worms, warmth, picking, trees and p
 - `pick` takes from each tree in proportion to what it has above `keep`. Picking from a named tree
   ignores `keep`. A weight needs its unit, and weights are shown rounded up.
 - `split` uses empty trays in the same room first, and then in the hall. The most crowded tray is
-  served first. `move` is another word for `merge`.
+  served first. It leaves the trays equally full, as nearly as whole worms allow, so a tray of small
+  worms gets more of them. `move` is another word for `merge`.
 - `sort` moves the molting worms if others are eating, and otherwise those that are furthest ahead.
 - Warnings are shown each morning, and again after any action that brings on a new one.
 - `tend` stops for a hatching, a sale, a death, the season's end or a warning that's new.

@@ -94,7 +94,7 @@ pub fn House.merge(edit self, from: TrayId, to: TrayId) {
   @move_last(@trays[from].worms.size, from, to)
 }
 
-// Shares a tray's worms equally between itself and the others.
+// Shares a tray's worms between itself and the others, so that they take the same space in each.
 pub fn House.split(edit self, from: TrayId, others: [TrayId]) {
   require not others.has(from)
 
@@ -104,7 +104,7 @@ pub fn House.split(edit self, from: TrayId, others: [TrayId]) {
   }
 
   for done, to in others {
-    @move_last(@trays[from].worms.size / (others.size + 1 - done), from, to)
+    @move_last(@trays[from].last_share(others.size + 1 - done), from, to)
   }
 }
 

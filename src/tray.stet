@@ -20,6 +20,23 @@ fn space(worm: Worm) -> Size {
   }
 }
 
+// How many worms from the end of the list make one of `parts` equal shares. A share is measured by
+// the space that it takes, or by head if they're all spinning.
+pub fn Tray.last_share(self, parts: Int) -> Size {
+  require parts >= 1
+
+  claim result <= @worms.size
+
+  if @crowding() == 0 { return @worms.size / parts }
+  var space_left = @worms.sum(worm => space(worm)) / parts
+  for at, worm in reverse @worms {
+    if space(worm) > space_left { return @worms.size - 1 - at }
+    space_left -= space(worm)
+  }
+
+  @worms.size
+}
+
 // The most that all the worms there could ever be would eat in a day.
 pub type Appetite = Int where 0 <= it <= 5_000 * most_worms
 pub type Ration = Int where 0 <= it <= 5_625 * most_worms
