@@ -121,3 +121,11 @@ test "no trouble begins without a warning" (seed: u64, moves: List<Move>) {
     }
   }
 }
+
+test "the rain warning says what worms in a hot room will need" {
+  var game = Session.new(2)
+  _ = game.say("hatch 2 1 jul; warm nursery 28; warm hall 28; tend 153")
+  while calendar.date_text(game.farm.day) != "20 Jul" { _ = game.say("split; tend 1") }
+  expect game.say("split; look").contains("the worms may need 11.3 kg")
+  expect game.say("tend 1").contains("11.3 kg more needed")
+}
