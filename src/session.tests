@@ -129,3 +129,26 @@ test "the rain warning says what worms in a hot room will need" {
   expect game.say("split; look").contains("the worms may need 11.3 kg")
   expect game.say("tend 1").contains("11.3 kg more needed")
 }
+
+test "rain is warned of just when the worms will need more than it lets you pick" (
+  seed: u64,
+  spoons: Few,
+  hatch_day: calendar.Day,
+  stove: room.Setting,
+) {
+  set_time_limit(120s)
+  var game = Session.new(seed)
+  _ = game.say("keep 35; warm nursery {stove}; warm hall {stove}")
+  _ = game.say("hatch {spoons} {calendar.date_text(hatch_day)}")
+  while game.farm.day < min(hatch_day + 30, calendar.last_day) {
+    _ = game.say("split")
+    warned = concern.warnings(game.farm).map(line => "{line.trim()}").join(" ")
+    _ = game.say("tend 1")
+    need = room.all_trays().sum(id => game.farm.ration(id))
+    if game.farm.weather(game.farm.day).is_wet and need > 8_000_000 {
+      expect warned.contains("the worms may need {wording.weight(need)}.")
+    } else {
+      expect not warned.contains("Rain tomorrow")
+    }
+  }
+}
