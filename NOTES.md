@@ -30,6 +30,8 @@ The game's own `guide` gives the numbers for worms, warmth, picking, trees and p
 - A stove burns only while its room has worms. If money is short, the nursery is warmed first, and
   then the hall, the loft and the cellar.
 - The three-day forecast is always right.
+- The rain warning gives tomorrow's rations at the rooms' real temperatures, supposing that you
+  `tend` today. `plan` and `hatch` suppose 25°.
 - A ration is an eighth more than the worms can eat. If the basket is short, `feed` cuts every tray
   in the same proportion.
 - `feed TRAY` settles that tray for the day: `feed` and `tend` leave it alone, unless it's

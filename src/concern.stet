@@ -2,7 +2,7 @@
 import ./calendar { last_day }
 import ./farm { Farm, wet_day_picking }
 import ./grove { TreeId, draining_below }
-import ./plan
+import ./leaf { Leaf }
 import ./room { Room, TrayId, all_trays }
 import ./wording { Lines, hanging, letters, weight }
 import ./worm { chilly_below, stifling_above }
@@ -20,7 +20,7 @@ pub type Concern =
   | draining(TreeId)
 
 pub fn concerns(farm: Farm) -> List<Concern> {
-  claim every concern in result { concern != :rain_is_coming or farm.day < last_day }
+  claim every concern in result { concern != :rain_is_coming or has_tomorrow(farm) }
 
   tray_concerns(farm) + room_concerns(farm) + leaf_concerns(farm)
 }
@@ -55,9 +55,9 @@ fn leaf_concerns(farm: Farm) -> List<Concern> {
   var found = List<Concern>()
   if farm.shortfall() > farm.grove.spare(farm.keep) { found.push(:grove_is_short) }
   if farm.shortfall() > farm.picking_left() { found.push(:hands_are_short) }
-  if farm.day < last_day
+  if has_tomorrow(farm)
       and farm.weather(farm.day + 1).is_wet
-      and plan.forecast(farm).rations[farm.day + 1] > wet_day_picking {
+      and need_tomorrow(farm) > wet_day_picking {
     found.push(:rain_is_coming)
   }
 
@@ -66,6 +66,18 @@ fn leaf_concerns(farm: Farm) -> List<Concern> {
   }
 
   found
+}
+
+fn has_tomorrow(farm: Farm) -> Bool { farm.standing == :renting and farm.day < last_day }
+
+// Tomorrow's rations, if the worms are tended today and the trays and stoves are left as they are.
+fn need_tomorrow(farm: Farm) -> Leaf {
+  require has_tomorrow(farm)
+
+  var ahead = copy farm
+  ahead.pick_and_feed()
+  _ = ahead.pass_night()
+  all_trays().sum(id => ahead.ration(id))
 }
 
 // Trays or trees that have the same trouble share one warning.
@@ -77,7 +89,7 @@ pub fn warnings(farm: Farm) -> Lines {
 }
 
 fn advice(concern: Concern, found: [Concern], farm: Farm) -> Text {
-  require concern != :rain_is_coming or farm.day < last_day
+  require concern != :rain_is_coming or has_tomorrow(farm)
 
   match concern {
     :crowded(_) =>
@@ -97,7 +109,7 @@ fn advice(concern: Concern, found: [Concern], farm: Farm) -> Text {
       + "{weight(farm.picking_left())} today. Cooler worms want less."
     :rain_is_coming =>
       "Rain tomorrow will hold you to {weight(wet_day_picking)}, and the worms may need "
-        + "{weight(plan.forecast(farm).rations[farm.day + 1])}. "
+        + "{weight(need_tomorrow(farm))}. "
         + "Pick extra today, though a quarter of it will wilt."
     :draining(_) => {
       numbers =

@@ -244,6 +244,12 @@ pub fn Farm.feed_rations(edit self) {
   for at, id in trays { @house.lay(id, shares[at]) }
 }
 
+// The daily round. Picking is only refused if no more can be had, and then the worms go short.
+pub fn Farm.pick_and_feed(edit self) {
+  _ = @pick(@shortfall(), none) catch _ { 0 }
+  @feed_rations()
+}
+
 // Gives one tray this much for today, or its ration, as far as the basket allows.
 pub fn Farm.feed_by_hand(edit self, id: TrayId, amount: Leaf?) {
   claim if fails { identical(self, old self) }

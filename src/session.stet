@@ -87,10 +87,7 @@ fn Session.tend(edit self, days: Days) -> Days {
 
   for day in 1..=days {
     known = concerns(@farm)
-
-    // If there's nothing to pick, the worms go short, and the notes say so.
-    _ = @farm.pick(@farm.shortfall(), none) catch :hands_full | :nothing_to_spare { 0 }
-    @farm.feed_rations()
+    @farm.pick_and_feed()
     night = @sleep()
     if has_news(night) or @has_new_trouble(known) { return day }
   }
