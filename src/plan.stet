@@ -142,3 +142,24 @@ test "the plan warns of too many eggs at once, and of eggs that are too late" {
   expect lines.has("  23 May  22.5 kg  trees 59%  ####################+ too much to pick in a day")
   expect lines.last() == "2,000 worms won't finish by 30 Sep."
 }
+
+test "leaves that were picked ahead aren't picked again in the plan" {
+  var farm = Farm.new(1)
+  farm.set_stove(:nursery, 25)
+  farm.order_eggs(1, 1)
+  while farm.day < 22 {
+    farm.pick_and_feed()
+    _ = farm.pass_night()
+  }
+
+  // This feeds them for three days, so the trees get that long to grow back.
+  _ = farm.pick(20 * kilogram, none)
+  planned = page(farm)
+  for _ in 0..2 {
+    farm.pick_and_feed()
+    _ = farm.pass_night()
+  }
+
+  expect farm.shortfall() == 0
+  expect planned.has("  25 May  4.5 kg  trees {farm.grove.cover()}%  ####")
+}
