@@ -163,3 +163,37 @@ test "leaves that were picked ahead aren't picked again in the plan" {
   expect farm.shortfall() == 0
   expect planned.has("  25 May  4.5 kg  trees {farm.grove.cover()}%  ####")
 }
+
+type DayOfBatch = Int where 1 <= it <= 28
+type Kilograms = Int where 0 <= it <= 20
+
+test "the plan shows the trees as following it leaves them, whatever has been picked and laid" (
+  start: DayOfBatch,
+  ahead: Kilograms,
+  is_fed: Bool,
+) {
+  var farm = Farm.new(1)
+  farm.set_stove(:nursery, 25)
+  farm.order_eggs(1, 1)
+  _ = farm.pass_night()
+  farm.split(0, [1])
+  while farm.day < start {
+    farm.pick_and_feed()
+    _ = farm.pass_night()
+  }
+
+  farm.set_keep(0)
+  _ = farm.pick(ahead * kilogram, none)
+  if is_fed { farm.feed_rations() }
+  planned = page(farm)
+  while farm.batches[0].status != :sold {
+    farm.pick_and_feed()
+    laid = farm.house.trays.sum(tray => tray.leaves)
+    if laid >= kilogram {
+      row = "{date_text(farm.day)}  {weight(laid)}  trees {farm.grove.cover()}%"
+      expect planned.any(line => line.contains(row))
+    }
+
+    _ = farm.pass_night()
+  }
+}
