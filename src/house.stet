@@ -1,6 +1,6 @@
 // All of the trays, and the basket of picked leaves that feeds them.
 import ./batch { most_worms }
-import ./leaf { Leaf, most_leaves }
+import ./leaf { Leaf, most_leaves, wilted }
 import ./room { TrayId, tray_count }
 import ./tray { Tray, TrayDay }
 import ./worm { Degrees, Worm }
@@ -137,8 +137,7 @@ fn House.move_last(edit self, count: Size, from: TrayId, to: TrayId) {
   @trays[to].worms.append(moved)
 }
 
-// A quarter of what's left in the basket wilts each night.
-pub fn House.wilt(edit self) { @basket = @basket * 3 / 4 }
+pub fn House.wilt(edit self) { @basket = wilted(@basket) }
 
 pub fn House.empty_basket(edit self) { @basket = 0 }
 

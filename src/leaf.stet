@@ -10,6 +10,9 @@ pub const kilogram = 1_000_000
 pub const most_leaves = 80 * kilogram
 pub type Stock = Int where 0 <= it <= most_leaves
 
+// What's left of a basket after a night, in which a quarter wilts.
+pub fn wilted(basket: Leaf) -> Leaf { basket * 3 / 4 }
+
 // Divides an amount in proportion to the weights, with nothing lost to rounding.
 pub fn divide(amount: Leaf, weights: [Size]) -> List<Leaf> {
   proved require weights.sum() <= Int.max_value()

@@ -2,7 +2,7 @@
 import ./batch { most_worms }
 import ./calendar { Day, date_text, last_day, month_of, season_days }
 import ./farm { Farm, dry_day_picking, unhatched }
-import ./leaf { Leaf, kilogram }
+import ./leaf { Leaf, kilogram, wilted }
 import ./tray { Ration, ration_for }
 import ./wording { Lines, columns, paragraph, weight }
 import ./worm { Conditions, Stage, Worm, is_reachable, pace_at }
@@ -84,10 +84,13 @@ pub fn page(farm: Farm) -> Lines {
 
   var rows = List<List<Text>>()
   var grove = copy farm.grove
-  var in_basket = farm.house.basket + farm.house.trays.sum(tray => tray.leaves)
+  var basket = farm.house.basket
   for day in farm.day..season_days {
     ration = ahead.rations[day]
-    _ = grove.pick_evenly(max(ration - replace(edit in_basket, 0), 0), keep: 0)
+    laid = if day == farm.day { farm.house.trays.sum(tray => tray.leaves) } else { 0 }
+    to_lay = max(ration - laid, 0)
+    _ = grove.pick_evenly(max(to_lay - basket, 0), keep: 0)
+    basket = wilted(max(basket - to_lay, 0))
     if ration >= kilogram {
       rows.push([date_text(day), weight(ration), "trees {grove.cover()}%", bar(ration)])
     }
