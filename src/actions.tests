@@ -59,3 +59,19 @@ test "a split relieves a tray that holds both large worms and small ones" {
   expect farm.reply("split").starts_with("You spread tray A over A-C.")
   expect farm.house.trays[..3].map(tray => tray.crowding()) == [70, 70, 70]
 }
+
+test "feed doesn't take credit for a tray that was fed by hand" {
+  var farm = hatched_farm()
+  for line in ["split a", "pick 18g", "feed a"] { _ = farm.reply(line) }
+  expect farm.reply("feed") == "The basket is empty. Pick some leaves first."
+  _ = farm.reply("pick 10g")
+  expect farm.reply("feed") == "You lay 10 g on B, which is 8 g too little."
+}
+
+test "pick doesn't say that nothing is needed while a tray is short" {
+  var farm = hatched_farm()
+  expect farm.reply("pick 0") == "You pick 0 g. The basket holds 0 g."
+  expect farm.reply("feed a") == "Tray A has 0 g for today. Its ration is 36 g."
+  expect farm.reply("pick")
+    == "Only trays that you fed by hand are short: A. To give them more, pick a weight and feed each by name."
+}
