@@ -75,3 +75,29 @@ test "pick doesn't say that nothing is needed while a tray is short" {
   expect farm.reply("pick")
     == "Only trays that you fed by hand are short: A. To give them more, pick a weight and feed each by name."
 }
+
+type FirstTrays = Int where 0 <= it <= 2
+type Grams = Int where 0 <= it <= 40
+
+test "pick and feed tell the truth about the trays, whichever were fed by hand" (
+  picked: Grams,
+  by_hand: List<(FirstTrays, Grams)>,
+) {
+  var farm = hatched_farm()
+  for line in ["split a b c", "warm hall 25", "pick {picked}g"] { _ = farm.reply(line) }
+  for (id, grams) in by_hand { _ = farm.reply("feed {letter(id)} {grams}g") }
+
+  var picker = copy farm
+  is_content = picker.reply("pick").starts_with("Nothing needs picking.")
+  said = farm.reply("feed")
+  expect is_content == all_trays().all(id => farm.house.trays[id].leaves >= farm.ration(id))
+
+  served = all_trays()
+    .filter(id => farm.house.trays[id].leaves > 0 and not by_hand.any(feed => feed.0 == id))
+  if served.is_empty() {
+    expect not said.starts_with("You lay")
+  } else {
+    laid = served.sum(id => farm.house.trays[id].leaves)
+    expect said.split_in(ascii_set(",.")).first() == "You lay {weight(laid)} on {letters(served)}"
+  }
+}
