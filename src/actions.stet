@@ -103,9 +103,7 @@ fn warm(edit farm: Farm, room: Room, setting: Setting?) -> Lines {
 
 fn pick(edit farm: Farm, amount: Leaf?, tree: TreeId?) -> Lines {
   wanted = amount else farm.shortfall()
-  if wanted == 0 {
-    return ["Nothing needs picking. To pick ahead, give a weight: pick 2kg"]
-  }
+  if amount is none and wanted == 0 { return nothing_to_pick(farm) }
 
   picked = farm.pick(wanted, tree)
   var text = "You pick {weight(picked)}"
@@ -125,8 +123,20 @@ fn pick(edit farm: Farm, amount: Leaf?, tree: TreeId?) -> Lines {
   paragraph(text)
 }
 
+fn nothing_to_pick(farm: Farm) -> Lines {
+  stinted = farm.stinted_trays()
+  if stinted.is_empty() {
+    return ["Nothing needs picking. To pick ahead, give a weight: pick 2kg"]
+  }
+
+  paragraph(
+    "Only trays that you fed by hand are short: {letters(stinted)}. To give them more, pick a "
+      + "weight and feed each by name."
+  )
+}
+
 fn fed(farm: Farm) -> Lines {
-  trays = all_trays().filter(id => farm.house.trays[id].leaves > 0)
+  trays = farm.rationed_trays().filter(id => farm.house.trays[id].leaves > 0)
   laid = trays.sum(id => farm.house.trays[id].leaves)
   if farm.shortfall() == 0 and laid == 0 { return ["No tray is due any leaves today."] }
   if laid == 0 { return ["The basket is empty. Pick some leaves first."] }

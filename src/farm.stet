@@ -219,7 +219,14 @@ pub fn Farm.pick(edit self, wanted: Leaf, tree: TreeId?) -> Leaf {
 }
 
 // The trays that get an ordinary ration today, which is all but those that were fed by hand.
-fn Farm.rationed_trays(self) -> List<TrayId> { all_trays().filter(id => not @fed_by_hand.has(id)) }
+pub fn Farm.rationed_trays(self) -> List<TrayId> {
+  all_trays().filter(id => not @fed_by_hand.has(id))
+}
+
+// The trays that were fed by hand with less than a ration. `shortfall` leaves these out.
+pub fn Farm.stinted_trays(self) -> List<TrayId> {
+  all_trays().filter(id => @fed_by_hand.has(id) and @house.trays[id].leaves < @ration(id))
+}
 
 fn Farm.leaves_for_rations(self) -> Leaf {
   @house.basket + @rationed_trays().sum(id => @house.trays[id].leaves)
