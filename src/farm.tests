@@ -97,8 +97,7 @@ test "worms that are given away are counted against their own batches" {
 }
 
 fn Farm.tend(edit self) -> Night {
-  _ = @pick(@shortfall(), none) catch _ { 0 }
-  @feed_rations()
+  @pick_and_feed()
   @pass_night()
 }
 
