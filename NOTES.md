@@ -10,6 +10,14 @@ SPEC.md is a short brief, so these were decided here, and the owner may want the
   exactly the date that you choose.
 - **Can a game go on forever?** Nearly. There's no last year, but the program stops with a panic
   once a keeper has earned a billion coppers in all, which would take some 2,000 years.
+- **Should a worm that's nearly ready to molt or spin starve as fast as any other?** It doesn't.
+  Hunger counts only what a worm still wants. Left unfed, the weakest fifth-instar worm dies in 3
+  days if it lacks a day's ration, in 30 if it lacks a tenth of one, and never if it lacks under a
+  hundredth. Meanwhile it holds up its batch's sale. The alternative is to count each day without
+  food as a whole missed ration.
+- **Should `feed TRAY` settle a tray even if the basket was short or empty?** It does, so `feed a`
+  before `pick` makes tray A fast until it's fed by name again. Both replies say that it's short.
+  The alternative is to owe it the rest, and have `pick`, `feed` and `tend` make that up.
 
 ## Rules that must always hold
 1. A worm grows only by the leaves that it eats itself, and gets through a molt only by the warmth

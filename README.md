@@ -31,8 +31,8 @@ hand, use `pick`, `feed` and `next`. When trays get crowded or out of step, `spl
   A tray that has worms can be merged into any other, and they all go there. It can be split onto
   any empty ones, and the rest are left alone.
 - **Leaves.** Every action adds to the house just what the grove loses, and does nothing else to a
-  tree. Picking from a named tree touches no other. Overnight the trays are cleared and a quarter
-  of the basket wilts.
+  tree. Picking from a named tree touches no other. Overnight, what's left on the trays is
+  lost, and a quarter of the basket wilts.
 - **Trees.** Each night, each tree grows for one day of that month, and after 30 September it stands
   one winter. A living tree with half its crown loses no leaves to a day, and no roots to a day or a
   winter. Leaving more on a tree never gives it fewer leaves or weaker roots later.
@@ -41,7 +41,7 @@ hand, use `pick`, `feed` and `next`. When trays get crowded or out of step, `spl
   its own batch and grade. A batch is sold on the night that its last worm goes, and not before.
 - **Money.** The purse is always the first 3,000 coppers, plus sales at 5, 3 and 1 by grade, less
   eggs, charcoal, each year's rent and the house. It never goes below zero. An order for eggs is
-  refused just when its date has passed or you can't pay.
+  refused just when it's for today or earlier, or you can't pay.
 - **The season's end.** No worm or picked leaf is kept over the winter. The landlord judges the
   grove as the winter leaves it, and the purse after the last sale.
 - **Refusals.** A line that's blank, mistaken or refused changes nothing, and nor does reading a
@@ -58,8 +58,8 @@ The proofs follow these wherever they lead, and don't say that they're right.
 - How leaves are shared among trays and among worms: that a full ration satisfies every worm, and
   that shortage and crowding put them out of step.
 - How hardship decides deaths and grades, and that eggs hatch on their date.
-- That a split is even, that a sort is allowed and moves the right worms, and which empty trays are
-  chosen.
+- That a split moves any worms and leaves the trays equally full, that a sort is allowed and moves
+  the right worms, and which empty trays are chosen.
 - That a line is read as the command that it means, and that the command is carried out.
-- When `tend` stops, the plan, and all that's printed.
+- When `tend` stops, the warnings, the plan, and all that's printed.
 - The balance: scripted keepers show that care wins, stripping the trees loses and sorting pays.
