@@ -152,3 +152,62 @@ test "rain is warned of just when the worms will need more than it lets you pick
     }
   }
 }
+
+// It's 2 May, and each spoonful in tray A has a ration of 18 g.
+fn hatched_game(spoons: Size) -> Session {
+  var game = Session.new(3)
+  _ = game.say("hatch {spoons}; warm nursery 25; next")
+  game
+}
+
+fn Session.laid(self) -> List<Int> { @farm.house.trays[..2].map(tray => tray.leaves) }
+
+test "a tray that's fed by name before picking still gets its meal" {
+  var game = hatched_game(1)
+  expect game.say("feed a; look").contains(", 18 g more needed")
+  morning = game.say("tend 1")
+  expect morning.contains("ate 16 g. Picked 18 g") and not morning.contains("Not all had")
+  expect morning.contains("== 3 May") and morning.contains("  fine  ")
+}
+
+test "a tray is made up to the weight that was named" {
+  var game = hatched_game(1)
+  expect game.say("pick 4g; feed a 10g; look").contains(", 6 g more needed")
+  expect game.laid() == [4_000, 0]
+  expect game.say("pick") == "You pick 6 g. The basket holds 6 g."
+  expect game.say("feed") == "You lay 10 g on A."
+  expect game.laid() == [10_000, 0]
+  expect game.say("look").contains(" 0 g in the basket, 0 g more needed")
+}
+
+test "no more than a ration is owed, and a later request replaces an earlier one" {
+  var game = hatched_game(1)
+  expect game.say("feed a 5kg; look").contains(", 18 g more needed")
+  expect game.say("feed a 0; look").contains(", 0 g more needed")
+  morning = game.say("tend 1")
+  expect morning.contains("Not all had their fill: A 0%.") and not morning.contains("Picked")
+}
+
+test "what's owed follows the stove, but what was laid stays" {
+  var game = hatched_game(1)
+  expect game.say("pick; feed a; warm nursery 28; look").contains(", 5 g more needed")
+  expect game.say("pick; feed; look").ends_with("23 g  23 g")
+  _ = game.say("warm nursery off; feed")
+  expect game.laid() == [22_500, 0]
+}
+
+test "what's owed is paid from the trays that weren't fed by name" {
+  var game = hatched_game(2)
+  _ = game.say("split a b; pick 20g; feed")
+  expect game.laid() == [10_000, 10_000]
+  expect game.say("feed b; feed").ends_with("You lay 20 g on A B, which is 16 g too little.")
+  expect game.laid() == [2_000, 18_000]
+}
+
+test "what's owed is paid in letter order" {
+  var game = hatched_game(2)
+  _ = game.say("split a b; feed b; feed a; pick 20g")
+  expect game.say("feed") == "You lay 20 g on A B, which is 16 g too little."
+  expect game.laid() == [18_000, 2_000]
+  expect game.say("look").contains(", 16 g more needed")
+}
