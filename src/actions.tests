@@ -101,3 +101,81 @@ test "pick and feed tell the truth about the trays, whichever were fed by hand" 
     expect said.split_in(ascii_set(",.")).first() == "You lay {weight(laid)} on {letters(served)}"
   }
 }
+
+type Chore =
+  | pick(Grams)
+  | feed(FirstTrays, Grams?)
+  | feed_all
+  | warm(Setting)
+  | merge(FirstTrays, FirstTrays)
+  | split(FirstTrays, FirstTrays)
+  | give(FirstTrays)
+  | tend
+
+// What the keeper has asked for today. A tray that was named without a weight has no limit.
+type Asked = Map<TrayId, Int>
+
+fn due(farm: Farm, asked: Asked, id: TrayId) -> Int {
+  min(farm.ration(id), asked.get(id) else Int.max_value())
+}
+
+// Checks `feed` by sharing out the loose leaves, a named tray at a time.
+fn check_feeding(before: Farm, after: Farm, asked: Asked) {
+  others = all_trays().filter(id => not asked.has(id))
+  var loose = before.house.basket + others.sum(id => before.house.trays[id].leaves)
+  for id in all_trays().filter(id => asked.has(id)) {
+    had = before.house.trays[id].leaves
+    paid = (due(before, asked, id) - had).clamp(0, loose)
+    expect after.house.trays[id].leaves == had + paid
+    loose -= paid
+  }
+
+  expect after.house.basket == max(loose - others.sum(id => before.ration(id)), 0)
+  lacking = all_trays().sum(id => max(due(after, asked, id) - after.house.trays[id].leaves, 0))
+  expect (before.shortfall(), after.shortfall()) == (lacking, lacking)
+}
+
+test "every tray gets what it's due and no more, in whatever order the chores are done" (
+  chores: List<Chore>,
+) {
+  set_time_limit(120s)
+  var farm = hatched_farm(), asked = Asked()
+  for line in ["split a b c", "warm hall 25"] { _ = farm.reply(line) }
+  for chore in chores + [:tend] {
+    before = copy farm
+    match chore {
+      :pick(grams) => _ = farm.reply("pick {grams}g")
+      :warm(degrees) => _ = farm.reply("warm nursery {degrees}")
+      :feed(id, grams) => {
+        farm.feed_by_hand(id, grams.map(count => 1000 * count)) catch _ { continue }
+        asked[id] = grams.map(count => 1000 * count) else Int.max_value()
+      }
+      :merge(from, to) => {
+        _ = farm.merge(from, :tray(to)) catch _ { continue }
+        asked.retain((id, _) => id != from and id != to)
+      }
+      :split(from, to) => {
+        farm.split(from, [to]) catch _ { continue }
+        _ = asked.swap_remove(from)
+      }
+      :give(id) => {
+        _ = farm.give_away(id) catch _ { continue }
+        _ = asked.swap_remove(id)
+      }
+      :feed_all => {
+        farm.feed_rations()
+        check_feeding(before, farm, asked)
+      }
+      :tend => {
+        farm.pick_and_feed()
+        for id, tray in farm.house.trays {
+          kept = if asked.has(id) { before.house.trays[id].leaves } else { 0 }
+          expect tray.leaves == max(kept, due(farm, asked, id))
+        }
+
+        _ = farm.pass_night()
+        asked = Asked()
+      }
+    }
+  }
+}

@@ -200,3 +200,27 @@ test "the plan shows the trees as following it leaves them, whatever has been pi
     _ = farm.pass_night()
   }
 }
+
+type TwoTrays = Int where 0 <= it <= 1
+
+test "the plan picks today what tending does, whichever trays were fed by name" (
+  picked: Kilograms,
+  by_hand: List<(TwoTrays, Kilograms?)>,
+) {
+  var farm = Farm.new(1)
+  farm.set_stove(:nursery, 25)
+  farm.set_keep(0)
+  farm.order_eggs(1, 1)
+  _ = farm.pass_night()
+  farm.split(0, [1])
+  while farm.day < 23 {
+    farm.pick_and_feed()
+    _ = farm.pass_night()
+  }
+
+  _ = farm.pick(picked * kilogram, none)
+  for (id, amount) in by_hand { farm.feed_by_hand(id, amount.map(count => count * kilogram)) }
+  planned = page(farm)
+  farm.pick_and_feed()
+  expect planned.has("  24 May  4.5 kg  trees {farm.grove.cover()}%  ####")
+}
