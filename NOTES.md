@@ -1,23 +1,14 @@
 # Notes
 
 ## Open questions
-SPEC.md is a short brief, so these were decided here, and the owner may want them otherwise.
-- **How does a game end?** You rent the house by the summer. You win by saving enough to buy it
-  while the grove is healthy, and you lose if you can't pay the rent.
-- **Is a game saved?** No, since the brief asks for no files. The same seed and the same lines
-  give the same game.
-- **Do eggs count as worms that need warmth?** No. The egg seller incubates them, so they hatch on
-  exactly the date that you choose.
-- **Can a game go on forever?** Nearly. There's no last year, but the program stops with a panic
-  once a keeper has earned a billion coppers in all, which would take some 2,000 years.
+- **At what temperature should `plan` count what's owed?** At 25°, as it does everything else, so
+  `feed a` with an empty basket leaves the plan as it was. `look`, `pick`, `tend` and the warnings
+  use the room's real temperature.
 - **Should a worm that's nearly ready to molt or spin starve as fast as any other?** It doesn't.
   Hunger counts only what a worm still wants. Left unfed, the weakest fifth-instar worm dies in 3
   days if it lacks a day's ration, in 30 if it lacks a tenth of one, and never if it lacks under a
   hundredth. Meanwhile it holds up its batch's sale. The alternative is to count each day without
   food as a whole missed ration.
-- **Should `feed TRAY` settle a tray even if the basket was short or empty?** It does, so `feed a`
-  before `pick` makes tray A fast until it's fed by name again. Both replies say that it's short.
-  The alternative is to owe it the rest, and have `pick`, `feed` and `tend` make that up.
 
 ## Rules that must always hold
 1. A worm grows only by the leaves that it eats itself, and gets through a molt only by the warmth
@@ -29,9 +20,19 @@ SPEC.md is a short brief, so these were decided here, and the owner may want the
 6. Every worm that hatches is accounted for, and each cocoon is graded and paid for once.
 7. A command that's refused changes nothing, and I never spend money that I don't have.
 8. Nothing that I type crashes the game, since it can't be saved.
+9. If the leaves can be had, a tray gets what it's due by the time that I've typed `tend`, whether I
+   fed it by name before picking or after.
+10. `feed` and `tend` never add to a tray beyond the weight that I named for it, and never take
+    leaves off a tray that I fed by name.
 
 ## Other rules
 The game's own `guide` gives the numbers for worms, warmth, picking, trees and prices.
+- You rent the house by the summer. You win by saving enough to buy it while the grove is healthy,
+  and you lose if you can't pay the rent.
+- There's no last year, but the program stops with a panic once a keeper has earned a billion
+  coppers in all, which would take some 2,000 years.
+- A game isn't saved, for now. The same seed and the same lines give the same game.
+- Eggs need no warmth, and hatch on exactly the date that you choose.
 - Eggs are paid for when ordered, can be canceled in full until they hatch, and can only be ordered
   for a later day of the current season.
 - Hatchlings go in the first empty tray, or in the least crowded one if none is empty.
@@ -40,10 +41,19 @@ The game's own `guide` gives the numbers for worms, warmth, picking, trees and p
 - The three-day forecast is always right.
 - The rain warning gives tomorrow's rations at the rooms' real temperatures, supposing that you
   `tend` today. `plan` and `hatch` suppose 25°.
-- A ration is an eighth more than the worms can eat. If the basket is short, `feed` cuts every tray
-  in the same proportion.
-- `feed TRAY` settles that tray for the day: `feed` and `tend` leave it alone, unless it's
-  rearranged.
+- A ration is an eighth more than the worms can eat.
+- `feed TRAY [WEIGHT]` lays what the basket allows. The tray is then due its ration, which follows
+  the stove, or the named weight if that's less, so `feed a 0` is a fast. Whatever it lacks of its
+  due, it's owed, and that counts in "more needed", `pick`, `tend`, the warnings and `plan`.
+- A later `feed TRAY` replaces an earlier one. The night, rearranging the tray or giving it away
+  ends the request.
+- `feed` and `tend` pay what's owed first, in letter order, from the basket and from the trays that
+  weren't fed by name. Those share the rest, and if it's short they're cut in the same proportion.
+- `feed`'s reply names the trays that got a share or were made up, and gives all that now lies on
+  them. Its "too little" includes what's still owed.
+- When nothing needs picking, `pick` names any tray that's due less than its ration.
+- `plan` picks nothing today for a tray that's fasting, and doesn't count on one named tray's
+  surplus to feed another. Its later days still suppose that every worm ate its fill.
 - `pick` takes from each tree in proportion to what it has above `keep`. Picking from a named tree
   ignores `keep`. A weight needs its unit, and weights are shown rounded up.
 - `split` uses empty trays in the same room first, and then in the hall. The most crowded tray is

@@ -27,10 +27,7 @@ pub fn perform(edit farm: Farm, action: Action) -> Lines {
       ["Keeping {percent}% on each tree, the grove can spare {weight(farm.grove.spare(percent))}."]
     }
     :pick(amount, tree) => pick(edit farm, amount, tree)
-    :feed_all => {
-      farm.feed_rations()
-      fed(farm)
-    }
+    :feed_all => feed_all(edit farm)
     :feed(id, amount) => {
       farm.feed_by_hand(id, amount)
       [
@@ -135,8 +132,12 @@ fn nothing_to_pick(farm: Farm) -> Lines {
   )
 }
 
-fn fed(farm: Farm) -> Lines {
-  trays = farm.rationed_trays().filter(id => farm.house.trays[id].leaves > 0)
+// A tray that was fed by hand is only named in the reply if this adds to it.
+fn feed_all(edit farm: Farm) -> Lines {
+  rationed = farm.rationed_trays()
+  by_hand = all_trays().map(id => if rationed.has(id) { 0 } else { farm.house.trays[id].leaves })
+  farm.feed_rations()
+  trays = all_trays().filter(id => farm.house.trays[id].leaves > by_hand[id])
   laid = trays.sum(id => farm.house.trays[id].leaves)
   if farm.shortfall() == 0 and laid == 0 { return ["No tray is due any leaves today."] }
   if laid == 0 { return ["The basket is empty. Pick some leaves first."] }

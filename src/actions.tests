@@ -72,6 +72,9 @@ test "pick doesn't say that nothing is needed while a tray is short" {
   var farm = hatched_farm()
   expect farm.reply("pick 0") == "You pick 0 g. The basket holds 0 g."
   expect farm.reply("feed a") == "Tray A has 0 g for today. Its ration is 36 g."
+  expect farm.reply("pick") == "You pick 36 g. The basket holds 36 g."
+  expect farm.reply("pick").starts_with("Nothing needs picking.")
+  _ = farm.reply("feed a 35g")
   expect farm.reply("pick")
     == "Only trays that you fed by hand are short: A. To give them more, pick a weight and feed each by name."
 }
@@ -89,11 +92,15 @@ test "pick and feed tell the truth about the trays, whichever were fed by hand" 
 
   var picker = copy farm
   is_content = picker.reply("pick").starts_with("Nothing needs picking.")
+  had = farm.house.trays.map(tray => tray.leaves)
   said = farm.reply("feed")
   expect is_content == all_trays().all(id => farm.house.trays[id].leaves >= farm.ration(id))
 
-  served = all_trays()
-    .filter(id => farm.house.trays[id].leaves > 0 and not by_hand.any(feed => feed.0 == id))
+  served = all_trays().filter(id => {
+    leaves = farm.house.trays[id].leaves
+    if by_hand.any(feed => feed.0 == id) { leaves != had[id] } else { leaves > 0 }
+  })
+
   if served.is_empty() {
     expect not said.starts_with("You lay")
   } else {

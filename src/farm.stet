@@ -14,6 +14,9 @@ import ./worm { Degrees, Fate, Worm, pace_at }
 
 type Takings = Int where 0 <= it <= most_takings
 
+// The meal that the keeper asked for when feeding a tray by name.
+type Request = ration | weight(Leaf)
+
 pub type Farm {
   pub readonly seed: u64,
   pub readonly year: Year = 1,
@@ -27,7 +30,7 @@ pub type Farm {
   pub readonly keep: Percent = 50,
   stoves: Map<Room, Setting> = Map(),
   picked_today: Leaf = 0,
-  fed_by_hand: Set<TrayId> = Set(),  // trays whose feed for today the keeper has chosen
+  fed_by_hand: Map<TrayId, Request> = Map(),  // trays whose feed for today the keeper has chosen
   spent_on_charcoal: Size = 0,
   takings: Takings = 0,  // from every sale so far
 }
@@ -223,41 +226,64 @@ pub fn Farm.rationed_trays(self) -> List<TrayId> {
   all_trays().filter(id => not @fed_by_hand.has(id))
 }
 
-// The trays that were fed by hand with less than a ration. `shortfall` leaves these out.
+// What a tray is due today if this is its ration.
+fn Farm.due(self, id: TrayId, ration: Ration) -> Ration {
+  if @fed_by_hand.get(id) is some(:weight(named)) { min(named, ration) } else { ration }
+}
+
+// The trays that the keeper chose to give less than a ration.
 pub fn Farm.stinted_trays(self) -> List<TrayId> {
-  all_trays().filter(id => @fed_by_hand.has(id) and @house.trays[id].leaves < @ration(id))
+  all_trays().filter(id => @due(id, @ration(id)) < @ration(id))
 }
 
-fn Farm.leaves_for_rations(self) -> Leaf {
-  @house.basket + @rationed_trays().sum(id => @house.trays[id].leaves)
+// What a tray with this ration holds once it's fed, if nothing is short. One that was fed by hand
+// keeps whatever it has beyond its due.
+pub fn Farm.full_feed(self, id: TrayId, ration: Ration) -> Ration {
+  if @fed_by_hand.has(id) { max(@due(id, ration), @house.trays[id].leaves) } else { ration }
 }
 
-// What still has to be picked for today's rations.
+// What still has to be picked for every tray to have its due.
 pub fn Farm.shortfall(self) -> Leaf {
-  max(@rationed_trays().sum(id => @ration(id)) - @leaves_for_rations(), 0)
+  needed = all_trays().sum(id => @full_feed(id, @ration(id)))
+  max(needed - @house.trays.sum(tray => tray.leaves) - @house.basket, 0)
 }
 
-// Lays the rations. If there isn't enough, every tray goes short in the same proportion.
+// No tray that was fed by hand has lost a leaf, or been added to beyond the weight named for it.
+spec fn respects_requests(before: Farm, after: House) -> Bool {
+  every id, request in before.fed_by_hand {
+    (had, has) = (before.house.trays[id].leaves, after.trays[id].leaves)
+    has >= had and if request is :weight(named) { has <= max(had, named) }
+  }
+}
+
+// Pays what's owed to the trays that were fed by hand, in letter order, and then lays the others'
+// rations. If there isn't enough left, each of those goes short in the same proportion.
 pub fn Farm.feed_rations(edit self) {
   claim @house.leaves() == (old @house).leaves() and same_worms(old @house, @house)
+  claim respects_requests(old self, @house)
 
-  // A tray that was fed by hand is left as it is.
-  claim every id in @fed_by_hand { @house.trays[id] == (old @house).trays[id] }
-
+  feeds = all_trays().map(id => @full_feed(id, @ration(id)))
   trays = @rationed_trays()
-  rations: List<Leaf> = trays.map(id => @ration(id))
-  shares = divide(min(rations.sum(), @leaves_for_rations()), rations)
   for id in trays { @house.lay(id, 0) }
+  for id in 0..tray_count {
+    if @fed_by_hand.has(id) { @house.lay(id, feeds[id]) }
+  }
+
+  rations: List<Leaf> = trays.map(id => feeds[id])
+  shares = divide(min(rations.sum(), @house.basket), rations)
   for at, id in trays { @house.lay(id, shares[at]) }
 }
 
 // The daily round. Picking is only refused if no more can be had, and then the worms go short.
 pub fn Farm.pick_and_feed(edit self) {
+  claim respects_requests(old self, @house)
+
   _ = @pick(@shortfall(), none) catch _ { 0 }
   @feed_rations()
 }
 
-// Gives one tray this much for today, or its ration, as far as the basket allows.
+// Gives one tray this much for today, or its ration, as far as the basket allows. It's owed
+// whatever it then lacks of its due.
 pub fn Farm.feed_by_hand(edit self, id: TrayId, amount: Leaf?) {
   claim if fails { identical(self, old self) }
   claim @house.leaves() == (old @house).leaves() and same_worms(old @house, @house)
@@ -270,5 +296,5 @@ pub fn Farm.feed_by_hand(edit self, id: TrayId, amount: Leaf?) {
 
   if @house.is_vacant(id) { fail Refusal.tray_is_empty(id) }
   @house.lay(id, amount else @ration(id))
-  @fed_by_hand.add(id)
+  @fed_by_hand[id] = if amount is some(named) { :weight(named) } else { :ration }
 }

@@ -66,7 +66,9 @@ pub fn guide() -> Lines {
     "Leaves",
     """
       You can pick {weight(dry_day_picking)} a day, or {weight(wet_day_picking)} in rain. A quarter
-      of the basket wilts each night, and what's left on a tray is lost.
+      of the basket wilts each night, and what's left on a tray is lost. A tray that you feed by
+      name is due its ration, or the weight that you name if that's less, and feed and tend make
+      that up before they serve the other trays.
       """,
   )
   lines += topic(

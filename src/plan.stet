@@ -3,6 +3,7 @@ import ./batch { most_worms }
 import ./calendar { Day, date_text, last_day, month_of, season_days }
 import ./farm { Farm, dry_day_picking, unhatched }
 import ./leaf { Leaf, kilogram, wilted }
+import ./room { all_trays }
 import ./tray { Ration, ration_for }
 import ./wording { Lines, columns, paragraph, weight }
 import ./worm { Conditions, Stage, Worm, is_reachable, pace_at }
@@ -87,8 +88,7 @@ pub fn page(farm: Farm) -> Lines {
   var basket = farm.house.basket
   for day in farm.day..season_days {
     ration = ahead.rations[day]
-    laid = if day == farm.day { farm.house.trays.sum(tray => tray.leaves) } else { 0 }
-    to_lay = max(ration - laid, 0)
+    to_lay = if day == farm.day { still_to_lay(farm) } else { ration }
     _ = grove.pick_evenly(max(to_lay - basket, 0), keep: 0)
     basket = wilted(max(basket - to_lay, 0))
     if ration >= kilogram {
@@ -113,6 +113,13 @@ pub fn page(farm: Farm) -> Lines {
   }
 
   lines
+}
+
+// What the trays would take from the basket and the trees today, at 25 degrees.
+fn still_to_lay(farm: Farm) -> Leaf {
+  pace = pace_at(assumed.temperature)
+  needed = all_trays().sum(id => farm.full_feed(id, farm.house.trays[id].ration(pace)))
+  max(needed - farm.house.trays.sum(tray => tray.leaves), 0)
 }
 
 fn bar(ration: Leaf) -> Text {

@@ -166,4 +166,6 @@ fn record_gifts(edit batches: List<Batch>, worms: [Worm]) {
 }
 
 // Rearranging puts the trays' leaves back in the basket, so they're due a ration again.
-fn Farm.forget_feed(edit self, trays: [TrayId]) { @fed_by_hand.retain(id => not trays.has(id)) }
+fn Farm.forget_feed(edit self, trays: [TrayId]) {
+  @fed_by_hand.retain((id, _) => not trays.has(id))
+}

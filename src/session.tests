@@ -211,3 +211,11 @@ test "what's owed is paid in letter order" {
   expect game.laid() == [18_000, 2_000]
   expect game.say("look").contains(", 16 g more needed")
 }
+
+test "the warnings count what's owed" {
+  var game = hatched_game(1)
+  expect not game.say("feed a 0; keep 100").contains("!")
+  expect game.say("feed a 10g").contains("! The worms need 10 g more, and the grove can spare only")
+  _ = game.say("split a b; pick 20kg from 1; feed a 0; feed b 20kg")
+  expect game.say("feed a").contains("! The worms need 9 g more, and you can pick only 0 g")
+}
