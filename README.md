@@ -27,7 +27,10 @@ hand, use `pick`, `feed` and `next`. When trays get crowded or out of step, `spl
   mark. A molt can't be skipped, and it or a cocoon is finished just when the worm has had the
   warmth for it.
 - **Meals.** A molting worm eats nothing, and a tray's worms never eat more than was laid on it.
-- **Rearranging.** No action but `give` changes the house's worms, in number, age or anything else.
+- **Feeding.** `feed` and `tend` take no leaf off a tray that was fed by name, and add none beyond the
+  weight that was named. Every tray gets at least its ration or its named weight from `feed` if no
+  more is needed, and from `tend` if what's shown as needed can be picked.
+ No action but `give` changes the house's worms, in number, age or anything else.
   A tray that has worms can be merged into any other, and they all go there. It can be split onto
   any empty ones, and the rest are left alone.
 - **Leaves.** Every action adds to the house just what the grove loses, and does nothing else to a
@@ -57,6 +60,8 @@ The proofs follow these wherever they lead, and don't say that they're right.
   how much a tree grows in each month, and how the grove's health is worked out.
 - How leaves are shared among trays and among worms: that a full ration satisfies every worm, and
   that shortage and crowding put them out of step.
+- That a request to feed a tray is remembered for just as long as it should be, that "more needed"
+  isn't too high, and that in a shortage what's owed is paid first, in letter order.
 - How hardship decides deaths and grades, and that eggs hatch on their date.
 - That a split moves any worms and leaves the trays equally full, that a sort is allowed and moves
   the right worms, and which empty trays are chosen.

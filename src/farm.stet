@@ -6,7 +6,7 @@ import ./bounds { most_takings, starting_purse }
 import ./calendar { Day, Year, last_day, month_of }
 import ./grove { Grove, Percent, TreeId, has_only_lost_leaves }
 import ./house { House, same_worms }
-import ./leaf { Leaf, divide, kilogram }
+import ./leaf { Leaf, kilogram }
 import ./room { Climate, Room, Setting, TrayId, all_trays, room_of, tray_count }
 import ./tray { Departure, Ration, Tray, hatchlings }
 import ./weather { Weather, weather_on }
@@ -242,10 +242,16 @@ pub fn Farm.full_feed(self, id: TrayId, ration: Ration) -> Ration {
   if @fed_by_hand.has(id) { max(@due(id, ration), @house.trays[id].leaves) } else { ration }
 }
 
+fn Farm.full_feeds(self) -> List<Ration> {
+  claim result.size == tray_count
+  claim every id: TrayId { result[id] == @full_feed(id, @ration(id)) }
+
+  all_trays().map(id => @full_feed(id, @ration(id)))
+}
+
 // What still has to be picked for every tray to have its due.
 pub fn Farm.shortfall(self) -> Leaf {
-  needed = all_trays().sum(id => @full_feed(id, @ration(id)))
-  max(needed - @house.trays.sum(tray => tray.leaves) - @house.basket, 0)
+  max(@full_feeds().sum() - @house.trays.sum(tray => tray.leaves) - @house.basket, 0)
 }
 
 // No tray that was fed by hand has lost a leaf, or been added to beyond the weight named for it.
@@ -256,27 +262,31 @@ spec fn respects_requests(before: Farm, after: House) -> Bool {
   }
 }
 
+// Every tray has its ration, or else all of the weight that was named for it.
+spec fn serves_every_tray(before: Farm, after: House) -> Bool {
+  every id: TrayId {
+    has = after.trays[id].leaves
+    has >= before.ration(id)
+      or (before.fed_by_hand.get(id) is some(:weight(named)) and has >= named)
+  }
+}
+
 // Pays what's owed to the trays that were fed by hand, in letter order, and then lays the others'
 // rations. If there isn't enough left, each of those goes short in the same proportion.
 pub fn Farm.feed_rations(edit self) {
   claim @house.leaves() == (old @house).leaves() and same_worms(old @house, @house)
   claim respects_requests(old self, @house)
+  claim if (old self).shortfall() == 0 { serves_every_tray(old self, @house) }
 
-  feeds = all_trays().map(id => @full_feed(id, @ration(id)))
-  trays = @rationed_trays()
-  for id in trays { @house.lay(id, 0) }
-  for id in 0..tray_count {
-    if @fed_by_hand.has(id) { @house.lay(id, feeds[id]) }
-  }
-
-  rations: List<Leaf> = trays.map(id => feeds[id])
-  shares = divide(min(rations.sum(), @house.basket), rations)
-  for at, id in trays { @house.lay(id, shares[at]) }
+  @house.serve(@full_feeds(), @rationed_trays())
 }
 
 // The daily round. Picking is only refused if no more can be had, and then the worms go short.
 pub fn Farm.pick_and_feed(edit self) {
   claim respects_requests(old self, @house)
+  claim if (old self).shortfall() <= min((old @grove).spare(@keep), (old self).picking_left()) {
+    serves_every_tray(old self, @house)
+  }
 
   _ = @pick(@shortfall(), none) catch _ { 0 }
   @feed_rations()

@@ -1,8 +1,8 @@
 // All of the trays, and the basket of picked leaves that feeds them.
 import ./batch { most_worms }
-import ./leaf { Leaf, most_leaves, wilted }
-import ./room { TrayId, tray_count }
-import ./tray { Tray, TrayDay }
+import ./leaf { Leaf, divide, most_leaves, wilted }
+import ./room { TrayId, all_trays, tray_count }
+import ./tray { Ration, Tray, TrayDay }
 import ./worm { Degrees, Worm }
 
 pub type House { pub readonly trays: List<Tray>, pub readonly basket: Leaf }
@@ -52,6 +52,67 @@ pub fn House.lay(edit self, id: TrayId, wanted: Leaf) {
   available = @basket + @trays[id].leaves
   @trays[id].leaves = min(wanted, available)
   @basket = available - @trays[id].leaves
+}
+
+// Lays each tray's feed, as far as the leaves go. The `sharing` trays give theirs up, the others
+// are served in letter order, and what's left is shared in proportion.
+pub fn House.serve(edit self, feeds: [Ration], sharing: [TrayId]) {
+  require feeds.size == tray_count
+  proved require every id: TrayId { sharing.has(id) or @trays[id].leaves <= feeds[id] }
+
+  claim @leaves() == (old self).leaves() and same_worms(old self, self)
+  claim every id: TrayId {
+    sharing.has(id) or (old @trays)[id].leaves <= @trays[id].leaves <= feeds[id]
+  }
+
+  claim if feeds.sum() <= @leaves() {
+    every id: TrayId { @trays[id].leaves == feeds[id] }
+  }
+
+  spec is_enough = feeds.sum() <= @leaves()
+  for id in sharing { @lay(id, 0) }
+  for id in 0..tray_count {
+    invariant every each: TrayId {
+      @trays[each].leaves <= if sharing.has(each) { 0 } else { feeds[each] }
+    }
+
+    invariant every done in 0..id {
+      if is_enough and not sharing.has(done) { @trays[done].leaves == feeds[done] }
+    }
+
+    proof basket_covers(self, feeds, id)
+    if not sharing.has(id) { @lay(id, feeds[id]) }
+  }
+
+  rations: List<Leaf> = all_trays().map(id => if sharing.has(id) { feeds[id] } else { 0 })
+  proof sums_add_up(@trays, rations, feeds)
+  shares = divide(min(rations.sum(), @basket), rations)
+  prove if is_enough { shares == rations }
+  for id in 0..tray_count {
+    invariant @leaves() == (old self).leaves()
+    invariant every each: TrayId { @trays[each].leaves <= feeds[each] }
+    invariant every each: TrayId {
+      if is_enough and (each < id or not sharing.has(each)) { @trays[each].leaves == feeds[each] }
+    }
+
+    proof basket_covers(self, feeds, id)
+    if sharing.has(id) { @lay(id, shares[id]) }
+  }
+}
+
+// If there's enough for all and no tray has too much, what any tray lacks is in the basket.
+proof fn basket_covers(house: House, feeds: [Int], id: TrayId) {
+  require feeds.size == tray_count
+  require every each: TrayId { house.trays[each].leaves <= feeds[each] }
+
+  claim if feeds.sum() <= house.leaves() { feeds[id] <= house.trays[id].leaves + house.basket }
+}
+
+proof fn sums_add_up(trays: [Tray], more: [Int], feeds: [Int]) {
+  require more.size == trays.size, feeds.size == trays.size
+  require every at, tray in trays { tray.leaves + more[at] <= feeds[at] }
+
+  claim trays.sum(tray => tray.leaves) + more.sum() <= feeds.sum()
 }
 
 pub fn House.add_worms(edit self, id: TrayId, take worms: List<Worm>) {

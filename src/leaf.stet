@@ -23,6 +23,8 @@ pub fn divide(amount: Leaf, weights: [Size]) -> List<Leaf> {
     every at, weight in weights { result[at] <= weight }
   }
 
+  claim if amount == weights.sum() { result == weights }
+
   var shares = List<Leaf>(), amount_left = amount, weight_left = weights.sum(weight => Int(weight))
   for at, weight in weights {
     invariant weight_left == weights[at..].sum() and shares.sum() + amount_left == amount
@@ -33,6 +35,8 @@ pub fn divide(amount: Leaf, weights: [Size]) -> List<Leaf> {
     invariant if amount <= weights.sum() {
       amount_left <= weight_left and every done in 0..at { shares[done] <= weights[done] }
     }
+
+    invariant if amount == weights.sum() { amount_left == weight_left and shares == weights[..at] }
 
     share = if weight == 0 { 0 } else { Int(i128(amount_left) * weight / weight_left) }
     shares.push(share)
