@@ -219,3 +219,35 @@ test "the warnings count what's owed" {
   _ = game.say("split a b; pick 20kg from 1; feed a 0; feed b 20kg")
   expect game.say("feed a").contains("! The worms need 9 g more, and you can pick only 0 g")
 }
+
+// It's 30 May, with 386 worms spinning and 614 that lack only a few mouthfuls.
+fn nearly_finished_game() -> Session {
+  var game = hatched_game(1)
+  morning = game.say("tend 19; split; tend 8; pick; feed a 990g; feed b 990g; next")
+  expect morning.contains("== 30 May")
+  worms = game.farm.house.trays.flat_map(tray => tray.worms)
+  expect worms.count(worm => worm.is_feeding()) == 614
+  expect worms.count(worm => worm.phase() == :spinning) == 386
+  game
+}
+
+test "unfed worms starve within the week, however near they are to spinning" {
+  var game = nearly_finished_game()
+  expect not game.say("look; next").contains("Starving")
+  expect game.say("next").contains("! Starving: A B.")
+  for (date, starved) in [("2 Jun", 20), ("3 Jun", 505), ("4 Jun", 614)] {
+    expect game.say("next").contains("== {date}")
+    expect game.farm.batches[0].starved == starved
+  }
+
+  batch = game.farm.batches[0]
+  expect (batch.status, batch.cocoons(:fine), batch.value()) == (:sold, 386, 1_930)
+}
+
+test "worms that are fed at the first warning live, and their silk shows only what they wanted" {
+  var game = nearly_finished_game()
+  expect game.say("next; next").contains("! Starving: A B.")
+  while game.farm.batches[0].status != :sold { _ = game.say("tend") }
+  expect calendar.date_text(game.farm.day) == "5 Jun"
+  expect (game.farm.batches[0].cocoons(:fine), game.farm.batches[0].value()) == (1_000, 5_000)
+}
