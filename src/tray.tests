@@ -84,3 +84,16 @@ test "in a freezing tray nothing molts or spins, and every worm feels the cold" 
   _ = tray.pass_day(10)
   expect tray.worms.map(worm => (worm.stage, worm.strain)) == List.filled(10, (stage, 8))
 }
+
+test "on a bare tray, every eating worm gets as hungry as one that has just begun its instar" (
+  instar: Instar,
+  lacking: u16,
+  temperature: Degrees,
+) {
+  eaten = instar.need - 1 - Int(lacking) % instar.need
+  var late = tray_of(1, :feeding(instar, eaten)), early = tray_of(1, :feeding(instar, 0))
+  _ = late.pass_day(temperature)
+  _ = early.pass_day(temperature)
+  expect late.worms[0].hunger == early.worms[0].hunger
+  expect (late.worms[0].hunger == 0) == (temperature <= 13)
+}

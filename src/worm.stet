@@ -242,6 +242,20 @@ pub fn Worm.fate(self) -> Fate? {
   if @stage == :cocoon { :spun(@grade()) } else { none }
 }
 
+// No eating worm at 25 degrees or more lives through five days running on a bare tray.
+pub proof fn five_bare_days_kill(worm: Worm, days: [Conditions; 5]) {
+  require worm.is_feeding(), every day in days { day.temperature >= 25 and not day.has_leaves }
+
+  claim worm
+      .after_day(0, days[0])
+      .after_day(0, days[1])
+      .after_day(0, days[2])
+      .after_day(0, days[3])
+      .after_day(0, days[4])
+      .fate()
+    == :starved
+}
+
 // The best cocoon that it can still make.
 pub fn Worm.grade(self) -> Grade {
   flaws = @strain - @vigor / 4
