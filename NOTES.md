@@ -4,11 +4,8 @@
 - **At what temperature should `plan` count what's owed?** At 25°, as it does everything else, so
   `feed a` with an empty basket leaves the plan as it was. `look`, `pick`, `tend` and the warnings
   use the room's real temperature.
-- **Should a worm that's nearly ready to molt or spin starve as fast as any other?** It doesn't.
-  Hunger counts only what a worm still wants. Left unfed, the weakest fifth-instar worm dies in 3
-  days if it lacks a day's ration, in 30 if it lacks a tenth of one, and never if it lacks under a
-  hundredth. Meanwhile it holds up its batch's sale. The alternative is to count each day without
-  food as a whole missed ration.
+- **Should a token feed keep a nearly full worm alive?** It does. Only a bare tray counts as a whole
+  missed ration, so a few milligrams a day, as in `feed a 0.001g`, still let such worms linger.
 
 ## Rules that must always hold
 1. A worm grows only by the leaves that it eats itself, and gets through a molt only by the warmth
@@ -24,6 +21,7 @@
    fed it by name before picking or after.
 10. `feed` and `tend` never add to a tray beyond the weight that I named for it, and never take
     leaves off a tray that I fed by name.
+11. No eating worm at 25° lives through five days running on a bare tray.
 
 ## Other rules
 The game's own `guide` gives the numbers for worms, warmth, picking, trees and prices.
@@ -54,6 +52,9 @@ The game's own `guide` gives the numbers for worms, warmth, picking, trees and p
 - When nothing needs picking, `pick` names any tray that's due less than its ration.
 - `plan` picks nothing today for a tray that's fasting, and doesn't count on one named tray's
   surplus to feed another. Its later days still suppose that every worm ate its fill.
+- On a tray where no leaves were laid, each eating worm gains as much hunger as an unfed one that
+  has just begun that instar, in that room. On any other tray, hunger counts only what the worm
+  wanted and didn't get. The mark on its silk always counts only that.
 - `pick` takes from each tree in proportion to what it has above `keep`. Picking from a named tree
   ignores `keep`. A weight needs its unit, and weights are shown rounded up.
 - `split` uses empty trays in the same room first, and then in the hall. The most crowded tray is

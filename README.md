@@ -27,6 +27,7 @@ hand, use `pick`, `feed` and `next`. When trays get crowded or out of step, `spl
   mark. A molt can't be skipped, and it or a cocoon is finished just when the worm has had the
   warmth for it.
 - **Meals.** A molting worm eats nothing, and a tray's worms never eat more than was laid on it.
+  No eating worm lives through five days running on a bare tray at 25° or more.
 - **Feeding.** `feed` and `tend` take no leaf off a tray that was fed by name, and add none beyond the
   weight that was named. Every tray gets at least its ration or its named weight from `feed` if no
   more is needed, and from `tend` if what's shown as needed can be picked.
@@ -62,7 +63,8 @@ The proofs follow these wherever they lead, and don't say that they're right.
   that shortage and crowding put them out of step.
 - That a request to feed a tray is remembered for just as long as it should be, that "more needed"
   isn't too high, and that in a shortage what's owed is paid first, in letter order.
-- How hardship decides deaths and grades, and that eggs hatch on their date.
+- How fast a cool worm starves, how other hardship decides deaths and grades, and that eggs hatch on
+  their date.
 - That a split moves any worms and leaves the trays equally full, that a sort is allowed and moves
   the right worms, and which empty trays are chosen.
 - That a line is read as the command that it means, and that the command is carried out.

@@ -47,6 +47,14 @@ pub fn guide() -> Lines {
   )
   lines += appetites()
   lines += topic(
+    "Hunger",
+    """
+      On a bare tray at 25°, an unfed worm starves within five days, and a weak one in three,
+      however little it has left to eat. A cool one lasts longer. Molting and spinning worms need
+      no food.
+      """,
+  )
+  lines += topic(
     "Warmth",
     """
       Worms live fastest at {stifling_above}°, at about half speed at 20°, and not at all at 13°.
@@ -108,4 +116,8 @@ fn appetites() -> Lines {
 
 test "the manual fits a terminal" {
   for line in welcome(u64.max_value()) + help() + guide() { expect line.char_count() <= 80 }
+}
+
+test "the guide says how long an unfed worm lasts" {
+  expect guide().any(line => line.contains("an unfed worm starves within five days"))
 }

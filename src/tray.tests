@@ -97,3 +97,17 @@ test "on a bare tray, every eating worm gets as hungry as one that has just begu
   expect late.worms[0].hunger == early.worms[0].hunger
   expect (late.worms[0].hunger == 0) == (temperature <= 13)
 }
+
+test "a nearly full worm starves only on a bare tray, and its silk shows just what it wanted" {
+  (leaves, hunger) = each((0, 100), (1, 25))
+  var tray = tray_of(2, :feeding(:fifth, 24_990))
+  tray.leaves = leaves
+  _ = tray.pass_day(25)
+  expect tray.worms.map(worm => (worm.hunger, worm.strain)) == [(hunger, 2), (hunger, 2)]
+}
+
+test "a bare tray does molting and spinning worms no harm" {
+  var tray = tray_of(1, each(Stage.molting(:fifth, 0), Stage.spinning(0)))
+  _ = tray.pass_day(25)
+  expect (tray.worms[0].hunger, tray.worms[0].strain) == (0, 0)
+}

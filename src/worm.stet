@@ -107,7 +107,7 @@ pub fn Worm.appetite(self, pace: Pace) -> Leaf {
 pub data Conditions {
   temperature: Degrees,
   crowding: Size = 0,        // 100 is a full tray.
-  has_leaves: Bool = false,  // Fresh leaves smother a worm that lies still to molt.
+  has_leaves: Bool = false,  // They smother molting worms, and eating ones starve without them.
 }
 
 pub const chilly_below = 18
@@ -130,6 +130,11 @@ pub fn Worm.after_day(self, meal: Leaf, conditions: Conditions) -> Worm {
       :molting(_, warmth) | :spinning(warmth) => warmth == 0
       :cocoon => false
     }
+  }
+
+  // A warm day on a bare tray is at least a whole missed ration.
+  claim if @is_feeding() and meal == 0 and not conditions.has_leaves {
+    conditions.temperature < 25 or result.hunger >= @hunger + 100
   }
 
   // Each degree of cold or heat leaves its mark.
@@ -157,13 +162,8 @@ pub fn Worm.after_day(self, meal: Leaf, conditions: Conditions) -> Worm {
 
   pace = pace_at(conditions.temperature)
   missed = @missed_share(meal, pace)
-  hunger = if missed > 0 {
-    add_up(@hunger, missed)
-  } else if meal > 0 {
-    @hunger / 2
-  } else {
-    @hunger
-  }
+  pangs = if meal == 0 and not conditions.has_leaves { @bare_tray_hunger(pace) } else { missed }
+  hunger = if pangs > 0 { add_up(@hunger, pangs) } else if meal > 0 { @hunger / 2 } else { @hunger }
 
   strain = add_up(@strain, missed / 12 + @discomfort(conditions))
   Worm { ..self, stage: advance(@stage, meal, pace), age: add_up(@age, 1), hunger, strain }
@@ -180,6 +180,12 @@ fn Worm.missed_share(self, meal: Leaf, pace: Pace) -> Size {
 
   :feeding(instar, _) = @stage else return 0
   (@appetite(pace) - meal) * 100 / instar.ration
+}
+
+// With no leaves at all, it starves as if it had just begun its instar, however little it lacks.
+fn Worm.bare_tray_hunger(self, pace: Pace) -> Size {
+  :feeding(instar, _) = @stage else return 0
+  Worm { ..self, stage: :feeding(instar, 0) }.missed_share(0, pace)
 }
 
 fn Worm.discomfort(self, conditions: Conditions) -> Size {
@@ -246,14 +252,13 @@ pub fn Worm.fate(self) -> Fate? {
 pub proof fn five_bare_days_kill(worm: Worm, days: [Conditions; 5]) {
   require worm.is_feeding(), every day in days { day.temperature >= 25 and not day.has_leaves }
 
-  claim worm
-      .after_day(0, days[0])
-      .after_day(0, days[1])
-      .after_day(0, days[2])
-      .after_day(0, days[3])
-      .after_day(0, days[4])
-      .fate()
-    == :starved
+  claim if worm.after_day(0, days[0]) returns first
+      and first.after_day(0, days[1]) returns second
+      and second.after_day(0, days[2]) returns third
+      and third.after_day(0, days[3]) returns fourth
+      and fourth.after_day(0, days[4]) returns fifth {
+    fifth.fate() == :starved
+  }
 }
 
 // The best cocoon that it can still make.
