@@ -28,10 +28,10 @@ hand, use `pick`, `feed` and `next`. When trays get crowded or out of step, `spl
   warmth for it.
 - **Meals.** A molting worm eats nothing, and a tray's worms never eat more than was laid on it.
   No eating worm lives through five days running on a bare tray at 25° or more.
-- **Feeding.** `feed` and `tend` take no leaf off a tray that was fed by name, and add none beyond the
-  weight that was named. Every tray gets at least its ration or its named weight from `feed` if no
-  more is needed, and from `tend` if what's shown as needed can be picked.
- No action but `give` changes the house's worms, in number, age or anything else.
+- **Feeding.** `feed` and `tend` take no leaf off a tray that was fed by name, and add none beyond
+  the weight that was named. Every tray gets at least its ration or its named weight from `feed` if
+  no more is needed, and from `tend` if what's needed can be picked.
+- **Rearranging.** No action but `give` changes the house's worms, in number, age or anything else.
   A tray that has worms can be merged into any other, and they all go there. It can be split onto
   any empty ones, and the rest are left alone.
 - **Leaves.** Every action adds to the house just what the grove loses, and does nothing else to a
