@@ -142,6 +142,19 @@ fn check_feeding(before: Farm, after: Farm, asked: Asked) {
   expect (before.shortfall(), after.shortfall()) == (lacking, lacking)
 }
 
+// `tend` fills every tray if the leaves can be had, and otherwise picks all that it can and feeds.
+fn check_tending(take before: Farm, after: Farm, asked: Asked) {
+  had = before.house.trays.map(tray => tray.leaves)
+  full = all_trays().map(id => max(due(before, asked, id), if asked.has(id) { had[id] } else { 0 }))
+  needed = max(full.sum() - had.sum() - before.house.basket, 0)
+  picked = before.pick(needed, none) catch _ { 0 }
+  expect after.grove == before.grove
+  check_feeding(before, after, asked)
+  if picked == needed {
+    for id, tray in after.house.trays { expect tray.leaves == full[id] }
+  }
+}
+
 test "every tray gets what it's due and no more, in whatever order the chores are done" (
   chores: List<Chore>,
 ) {
@@ -175,12 +188,9 @@ test "every tray gets what it's due and no more, in whatever order the chores ar
       }
       :tend => {
         farm.pick_and_feed()
-        for id, tray in farm.house.trays {
-          kept = if asked.has(id) { before.house.trays[id].leaves } else { 0 }
-          expect tray.leaves == max(kept, due(farm, asked, id))
-        }
-
+        check_tending(before, farm, asked)
         _ = farm.pass_night()
+        if farm.standing != :renting { return }
         asked = Asked()
       }
     }

@@ -229,5 +229,10 @@ test "the plan picks today what tending does, whichever trays were fed by name" 
   for (id, amount) in by_hand { farm.feed_by_hand(id, amount.map(count => count * kilogram)) }
   planned = page(farm)
   farm.pick_and_feed()
-  expect planned.has("  24 May  4.5 kg  trees {farm.grove.cover()}%  ####")
+
+  // It's raining, which limits the picking, but the plan shows what taking it all would leave.
+  var grove = copy farm.grove
+  _ = grove.pick_evenly(farm.shortfall(), keep: 0)
+  expect farm.shortfall() == 0 or farm.picking_left() == 0
+  expect planned.has("  24 May  4.5 kg  trees {grove.cover()}%  ####")
 }
