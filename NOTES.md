@@ -1,11 +1,11 @@
 # Notes
 
 ## Open questions
-- **At what temperature should `plan` count what's owed?** At 25°, as it does everything else, so
-  `feed a` with an empty basket leaves the plan as it was. `look`, `pick`, `tend` and the warnings
-  use the room's real temperature.
-- **Should a token feed keep a nearly full worm alive?** It does. Only a bare tray counts as a whole
-  missed ration, so a few milligrams a day, as in `feed a 0.001g`, still let such worms linger.
+- **What if two runs load the same `game-N`?** The ticket says that it keeps that name, and also that
+  games that run at once get different names. Here the first to change keeps it, and the other is
+  given a new `game-N` at its next change, and told so. Neither overwrites the other.
+- **Should saves outlive a change to the rules?** They don't. A save is refused unless playing its
+  moves again gives just the same farm and notes, so even rewording the notes retires old saves.
 
 ## Rules that must always hold
 1. A worm grows only by the leaves that it eats itself, and gets through a molt only by the warmth
@@ -16,12 +16,18 @@
 5. Leaving more on a tree never leaves it worse off, and a tree that keeps half its leaves is safe.
 6. Every worm that hatches is accounted for, and each cocoon is graded and paid for once.
 7. A command that's refused changes nothing, and I never spend money that I don't have.
-8. Nothing that I type crashes the game, since it can't be saved.
+8. Nothing that I type crashes the game. No file does either, or loads as a game that breaks these
+   rules.
 9. If the leaves can be had, a tray gets what it's due by the time that I've typed `tend`, whether I
    fed it by name before picking or after.
 10. `feed` and `tend` never add to a tray beyond the weight that I named for it, and never take
     leaves off a tray that I fed by name.
 11. No eating worm at 25° lives through five days running on a bare tray.
+12. A loaded game answers every later line just as it would have if I'd never stopped, apart from
+    talk of saves.
+13. If the program is killed at any moment, each save is whole, either as it was or as it was to be.
+14. No save is replaced or removed except by `over`, by `forget`, or by its own game moving on.
+15. The game touches no file outside `silkworm-saves`.
 
 ## Other rules
 The game's own `guide` gives the numbers for worms, warmth, picking, trees and prices.
@@ -29,7 +35,7 @@ The game's own `guide` gives the numbers for worms, warmth, picking, trees and p
   and you lose if you can't pay the rent.
 - There's no last year, but the program stops with a panic once a keeper has earned a billion
   coppers in all, which would take some 2,000 years.
-- A game isn't saved, for now. The same seed and the same lines give the same game.
+- The same seed and the same lines give the same game.
 - Eggs need no warmth, and hatch on exactly the date that you choose.
 - Eggs are paid for when ordered, can be canceled in full until they hatch, and can only be ordered
   for a later day of the current season.
@@ -38,7 +44,7 @@ The game's own `guide` gives the numbers for worms, warmth, picking, trees and p
   then the hall, the loft and the cellar.
 - The three-day forecast is always right.
 - The rain warning gives tomorrow's rations at the rooms' real temperatures, supposing that you
-  `tend` today. `plan` and `hatch` suppose 25°.
+  `tend` today. `plan` and `hatch` suppose 25°, even for what's owed.
 - A ration is an eighth more than the worms can eat.
 - `feed TRAY [WEIGHT]` lays what the basket allows. The tray is then due its ration, which follows
   the stove, or the named weight if that's less, so `feed a 0` is a fast. Whatever it lacks of its
@@ -54,7 +60,8 @@ The game's own `guide` gives the numbers for worms, warmth, picking, trees and p
   surplus to feed another. Its later days still suppose that every worm ate its fill.
 - On a tray where no leaves were laid, each eating worm gains as much hunger as an unfed one that
   has just begun that instar, in that room. On any other tray, hunger counts only what the worm
-  wanted and didn't get. The mark on its silk always counts only that.
+  wanted and didn't get, so a token feed lets nearly full worms linger. The mark on its silk always
+  counts only that.
 - `pick` takes from each tree in proportion to what it has above `keep`. Picking from a named tree
   ignores `keep`. A weight needs its unit, and weights are shown rounded up.
 - `split` uses empty trays in the same room first, and then in the hall. The most crowded tray is
@@ -67,3 +74,13 @@ The game's own `guide` gives the numbers for worms, warmth, picking, trees and p
 - The landlord judges the grove after winter's toll. Whoever can buy the house does so, and owes no
   rent for that year.
 - The game ends with exit code 0 on a win, a loss, `quit` or the end of input.
+- A line that's accepted but leaves everything as it was, such as `keep 50` in a new game, isn't a
+  change, and writes nothing.
+- A game only saves over the file that it last wrote or loaded. If something else has that name by
+  then, the game takes a new `game-N` and says so. If the name is free, it takes it back.
+- You're told once that a game can't be saved, and again only if saving has worked in between.
+- `quit`, and `save` alone, look at the file before they say that the game is saved. A copy that
+  you've loaded and not changed counts as saved under the copy's name.
+- A save is the file NAME.save. Other files in the folder are ignored, and no link in it is followed.
+- So that no file can crash or hang the game, a save can have at most 4 MB, and its replay at most a
+  minute of computing and 1 GB of memory. A three-year game takes a few kilobytes.
