@@ -7,9 +7,11 @@ import ./room { Room, Setting, TrayId, all_trays, letter }
 
 pub type Days = Int where 1 <= it <= season_days
 
+type SpoonCount = Int where 1 <= it <= any_number
+
 // Something that changes the farm, without the day moving on.
 pub type Action =
-  | hatch(spoons: Size, Day)
+  | hatch(spoons: SpoonCount, Day)
   | cancel(batch: Size)
   | warm(Room, Setting?)
   | keep(Percent)
@@ -122,7 +124,7 @@ fn number_in(word: Str, low: Size, high: Size, advice: Str) -> Size {
 
 const any_number = 1 << 56
 
-fn spoons(word: Str) -> Size {
+fn spoons(word: Str) -> SpoonCount {
   number_in(word, 1, any_number, "Say how many spoonfuls, as in: hatch 2")
 }
 

@@ -1,6 +1,6 @@
 // One game, as a conversation: a line goes in, and lines come out.
 import ./actions
-import ./command { Command, Days }
+import ./command { Action, Command, Days }
 import ./concern { Concern, concerns }
 import ./diary
 import ./farm { Farm, Night }
@@ -9,13 +9,36 @@ import ./pages
 import ./plan
 import ./wording { Lines, paragraph }
 
+// One change to a game. `tend` is a single day of tending.
+pub type Step = act(Action) | next | tend
+
 pub type Session {
-  farm: Farm,
-  diary: List<Lines> = [],  // an entry for each day that has passed
-  has_quit: Bool = false,
+  pub readonly farm: Farm,
+  pub readonly diary: List<Lines> = [],  // an entry for each day that has passed
+  pub readonly steps: List<Step> = [],   // every change so far
+  pub readonly has_quit: Bool = false,
 }
 
 pub fn Session.new(seed: u64) -> Session { Session { farm: Farm.new(seed) } }
+
+// Plays a game again from its first morning. Returns none if a step is refused, or ends the game.
+pub fn Session.replay(seed: u64, steps: [Step]) -> Session? {
+  claim if result is some(game) { not game.is_over() }
+
+  var game = Session.new(seed)
+  for step in steps {
+    match step {
+      :act(action) => _ = actions.perform(edit game.farm, action) catch _ { return none }
+      :next => _ = game.sleep()
+      :tend => _ = game.tend_one_day()
+    }
+
+    if game.is_over() { return none }
+  }
+
+  game.steps = copy steps
+  game
+}
 
 pub fn Session.opening(self) -> Lines { manual.welcome(@farm.seed) + pages.morning(@farm) }
 
@@ -42,14 +65,20 @@ fn Session.obey(edit self, parsed: Command) -> Lines {
   // Nor does reading a page change anything.
   claim parsed is :act(_) | :next | :tend(_) | :quit or identical(self, old self)
 
+  // The farm and the notes never change without a step being recorded, which brings on a save.
+  claim @steps.size > (old @steps).size or (@farm == old @farm and @diary == old @diary)
+
   match parsed {
     :act(action) => {
       known = concerns(@farm)
+      before = copy @farm
       reply = actions.perform(edit @farm, action)
+      if @farm != before { @steps.push(:act(action)) }
       if @has_new_trouble(known) { reply + concern.warnings(@farm) } else { reply }
     }
     :next => {
       _ = @sleep()
+      @steps.push(:next)
       @wake(1)
     }
     :tend(days) => @wake(@tend(days))
@@ -78,17 +107,24 @@ fn Session.sleep(edit self) -> Night {
   night
 }
 
+fn Session.tend_one_day(edit self) -> Night {
+  require @farm.standing == :renting
+
+  @farm.pick_and_feed()
+  @sleep()
+}
+
 // Does the daily round until there's news, or a trouble that the player hasn't seen. Returns how
 // many days that was.
 fn Session.tend(edit self, days: Days) -> Days {
   require @farm.standing == :renting
 
-  claim succeeds
+  claim succeeds and @steps.size > (old @steps).size
 
   for day in 1..=days {
     known = concerns(@farm)
-    @farm.pick_and_feed()
-    night = @sleep()
+    night = @tend_one_day()
+    @steps.push(:tend)
     if has_news(night) or @has_new_trouble(known) { return day }
   }
 

@@ -122,6 +122,32 @@ test "no trouble begins without a warning" (seed: u64, moves: List<Move>) {
   }
 }
 
+test "replaying a game's steps gives the same game" (seed: u64, moves: List<Move>) {
+  set_time_limit(120s)
+  var game = Session.new(seed)
+  _ = game.say("hatch 1; hatch 1; warm nursery 25; next")
+  for move in moves {
+    _ = game.obey(move.command(game.farm.day)) catch _ { [] }
+    if game.is_over() { break }
+  }
+
+  expect Session.replay(seed, game.steps) == if game.is_over() { none } else { some(game) }
+}
+
+test "a line that leaves everything as it was isn't a step" {
+  var game = Session.new(3)
+  _ = game.say("look; hatch 0; cancel 1; keep 50; warm hall off; pick; pick 0; feed; split")
+  expect game.steps == []
+  _ = game.say("keep 40; keep 40; tend 2; next")
+  expect game.steps == [:act(:keep(40)), :tend, :tend, :next]
+}
+
+test "steps that break the rules, or go on to the end, can't be replayed" {
+  expect Session.replay(3, [:act(:hatch(16, 1))]) is none
+  expect Session.replay(3, List.filled(152, :next)) is not none
+  expect Session.replay(3, List.filled(each(153, 154), :next)) is none
+}
+
 test "the rain warning says what worms in a hot room will need" {
   var game = Session.new(2)
   _ = game.say("hatch 2 1 jul; warm nursery 28; warm hall 28; tend 153")
