@@ -1,4 +1,5 @@
 // The account of one batch of eggs, from the order to the sale.
+import bytes { Bytes }
 import ./bounds { most_money }
 import ./calendar { Day }
 import ./worm { Fate, Grade }
@@ -31,6 +32,8 @@ pub type Batch {
   claim @living + @starved + @sickened + @given_away + @fine + @fair + @poor
     == if @status is :rearing | :sold { @spoons * eggs_per_spoon } else { 0 }
   claim if @status == :sold { @living == 0 }
+
+pub Batch is Bytes
 
 pub fn Batch.new(spoons: Spoons, year: Size, hatch_day: Day) -> Batch {
   Batch { spoons, year, hatch_day }

@@ -1,6 +1,7 @@
 // The whole state of a game, and what the keeper can do in a day. It uses no ports.
 part night, rearranging, winter
 
+import bytes { Bytes }
 import ./batch { Batch, most_worms, spoon_price }
 import ./bounds { most_takings, starting_purse }
 import ./calendar { Day, Year, last_day, month_of }
@@ -60,6 +61,11 @@ pub type Farm {
       and @standing == old @standing
       and @spent_on_charcoal == old @spent_on_charcoal
   }
+
+Farm is Bytes
+
+// A save keeps a hash of these bytes, so any change to the types in a Farm retires the old saves.
+pub fn Farm.to_bytes(self) -> List<u8> { bytes.encode(self) }
 
 spec fn all_living(batches: [Batch]) -> Int { batches.sum(batch => batch.living) }
 

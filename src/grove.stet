@@ -1,4 +1,5 @@
 // The mulberry trees, which are the only source of leaves.
+import bytes { Bytes }
 import ./leaf { Leaf, divide, kilogram }
 
 pub type Percent = Int where 0 <= it <= 100
@@ -108,6 +109,8 @@ pub const tree_count = 8
 pub type TreeId = Int where 0 <= it < tree_count
 
 pub type Grove { pub readonly trees: List<Tree> } where trees.size == tree_count
+
+pub Grove is Bytes
 
 pub fn Grove.new() -> Grove {
   crowns = [40, 32, 28, 24, 24, 20, 18, 14]

@@ -1,4 +1,5 @@
 // All of the trays, and the basket of picked leaves that feeds them.
+import bytes { Bytes }
 import ./batch { most_worms }
 import ./leaf { Leaf, divide, most_leaves, wilted }
 import ./room { TrayId, all_trays, tray_count }
@@ -8,6 +9,8 @@ import ./worm { Degrees, Worm }
 pub type House { pub readonly trays: List<Tray>, pub readonly basket: Leaf }
   where trays.size == tray_count
   claim @population() <= most_worms and @leaves() <= most_leaves
+
+pub House is Bytes
 
 pub fn House.new() -> House { House { trays: List.filled(tray_count, Tray {}), basket: 0 } }
 

@@ -1,0 +1,89 @@
+import codec
+
+fn played(seed: u64, lines: Str) -> Session {
+  var game = Session.new(seed)
+  for line in lines.split(';') { _ = game.respond(line) }
+  game
+}
+
+// It has every kind of step, and stops in the middle of a day, with a tray still owed leaves.
+fn busy_game() -> Session {
+  played(
+    3,
+    "hatch 2; hatch 1 2 jun; hatch 1 5 jul; cancel 2; warm nursery 25; warm hall 24; keep 40; next;"
+      + "tend 9; tend 6; split; tend 2; pick 1kg from 2; feed; next; tend 3; sort a;"
+      + "split a k; split b loft; merge k l; give l; warm hall off; pick 4g; feed a 10g",
+  )
+}
+
+fn contents_of(game: Session) -> Contents {
+  Contents {
+    rules_version,
+    seed: game.farm.seed,
+    steps: game.steps,
+    fingerprint: fingerprint(game),
+  }
+}
+
+fn forged(contents: Contents) -> List<u8> { seal(bytes.encode(contents)) }
+
+test "everything comes back, even in the middle of a day" {
+  game = each(Session.new(u64.max_value()), busy_game())
+  expect decode(encode(game)) == game
+}
+
+// If this fails, the players' saves have stopped loading. If that's meant, raise `rules_version`.
+test "a save from the first version still loads" {
+  hex = "fd3820f184019dfcace9ecf7fe7826c1c168c265be0201c1c168c265be011820c1c168c265be011841c1c168"
+    + "c1759a01c1c168c2c2e7c073101819c1c168c2c2e7c08c6f1818c1c168c1337a1828c05ed1c083ddc083ddc0"
+    + "83ddc083ddc083ddc083ddc083ddc083ddc083ddc083ddc083ddc083ddc083ddc1c168c05366c083ddc083dd"
+    + "c1c168c2b9171a40420f01c1c168c0ea84c05ed1c083ddc083ddc083ddc1c168c2facc00c0345bc1c168c236"
+    + "0e00410ac1c168c26ec101c0fe7ec1c168c251ff0ac1adc80bc1c168c150b40bc1c168c2c2e7c08c6fe0c1c1"
+    + "68c2b91719a00fe0c1c168c210cd0019102701031fd69523545224fc40"
+  file = codec.from_hex(hex) else panic("it's hex")
+  expect decode(file) == busy_game()
+}
+
+test "a save that's cut at any length, or has any byte changed to any other, is damaged" {
+  file = encode(played(3, "hatch 1; warm nursery 25; next"))
+  for at in 0..file.size {
+    expect decode(file[..at]) fails Flaw.damaged
+    for flipped in 1..=255 {
+      var changed = copy file
+      changed[at] ^= u8(flipped)
+      expect decode(changed) fails Flaw.damaged
+    }
+  }
+
+  expect decode(file + [0]) fails Flaw.damaged
+}
+
+test "a whole save that wouldn't come back exactly is refused" {
+  honest = contents_of(played(3, "hatch 1; warm nursery 25; next"))
+  expect decode(forged(honest)).farm.purse == 2_800
+  contents = each(
+    Contents { ..honest, rules_version: rules_version + 1 },
+    Contents { ..honest, seed: 4 },
+    Contents { ..honest, steps: honest.steps + [:next] },
+    Contents { ..honest, steps: honest.steps + [:act(:hatch(15, 9))] },
+    contents_of(played(3, "tend 153")),
+  )
+  expect decode(forged(contents)) fails Flaw.unresumable
+}
+
+test "a sealed file that isn't a save is refused" (body: List<u8>) {
+  expect decode(seal(body + [0])) fails Flaw.unresumable
+}
+
+test "whatever steps a file has, it's refused or is the game that they play" (
+  seed: u64,
+  steps: List<Step>,
+) {
+  game = Session.replay(seed, steps)
+  file = forged(Contents { ..contents_of(game else Session.new(seed)), steps })
+  if game is none {
+    expect decode(file) fails Flaw.unresumable
+  } else {
+    expect decode(file) == game
+  }
+}
