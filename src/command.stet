@@ -61,7 +61,7 @@ pub table Verb | usage: Str                | summary: Str {
   notes        | "notes [DAYS]"            | "read back the daily notes"
   help         | "help"                    | "this list"
   guide        | "guide"                   | "how to raise silkworms"
-  quit         | "quit"                    | "leave; the game isn't saved"
+  quit         | "quit"                    | "leave, and be told how to resume"
 }
 
 // Capitals don't matter.

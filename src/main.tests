@@ -1,5 +1,8 @@
 // These tests run the real main on a simulated machine.
-import server/scenarios { run_command }
+import server/scenarios {
+  HostProcess, main_host, read_file_bytes, remove_file, run_command, set_disk_fault, start_command,
+  write_file,
+}
 
 fn with_game(scene: fn()) { scenarios.run(main, autostart: false, scene) }
 
@@ -18,13 +21,119 @@ test "blank lines and nonsense are survived, and nothing is read after quit" wit
   with_game(() => {
     played = run_command("", input: "\n  \nfly\r\nQUIT\nhatch 1\n")
     expect played.exit_code == 0
-    expect played.stdout.lines().last_items(2) == [
+    expect played.stdout.lines().last_items(3) == [
       "That isn't a command. Type help for the list.",
       "You bank the stoves and close the door.",
+      "This game isn't saved, as it hasn't begun.",
     ]
   })
 }
 
 test "a bad option is refused" with scenarios {
   with_game(() => { expect run_command("--seed silk").exit_code == 2 })
+}
+
+// It's then 2 May, with 2,800 coppers.
+const start = "hatch 1; warm nursery 25; next"
+
+fn typed(lines: Str) -> Text { lines.replace("; ", "\n") + "\n" }
+
+// What a whole run prints.
+fn play(options: Str, lines: Str) -> Text {
+  played = run_command(options, input: typed(lines))
+  expect played.exit_code == 0 and played.stderr == ""
+  played.stdout
+}
+
+// Types the lines into a run that stays open, and returns what it prints for them.
+fn say(run: HostProcess, lines: Str) -> Text {
+  scenarios.wait(1s)
+  before = run.stdout().size
+  run.type_text(typed(lines))
+  scenarios.wait(1s)
+  copy run.stdout()[before..]
+}
+
+fn files() -> Map<Text, List<u8>> { main_host().edit_disk(disk => copy disk.files) }
+
+fn saved_names() -> List<Text> {
+  files().keys().map(path => "{path.trim_prefix("silkworm-saves/").trim_suffix(".save")}").sorted()
+}
+
+fn path_of(name: Str) -> Text { "silkworm-saves/{name}.save" }
+
+fn has_folder() -> Bool {
+  main_host().edit_disk(disk => disk.is_folder("silkworm-saves"))
+}
+
+test "a game keeps itself from its first change, and goes on under that name" with scenarios {
+  with_game(() => {
+    _ = play("--seed 3", "look; help; hatch 0; keep 50; split; quit")
+    expect files().is_empty() and not has_folder()
+    expect play("--seed 3", "{start}; quit")
+      .ends_with("This game is saved as game-1. To resume it, start with --load game-1\n")
+
+    resumed = play("--load game-1", "tend 1")
+    expect resumed.starts_with("\n== 2 May, year 1: 2,800 coppers ==")
+    expect resumed.contains("== 3 May, year 1: 2,788 coppers ==")
+    expect saved_names() == ["game-1"]
+
+    first = read_file_bytes(path_of("game-1"))
+    expect play("--seed 3", "keep 40; quit").contains("saved as game-2.")
+    expect read_file_bytes(path_of("game-1")) == first
+    expect play("--load GAME-1", "").contains("== 3 May")
+  })
+}
+
+test "--load says why it can't, and doesn't go with --seed" with scenarios {
+  with_game(() => {
+    _ = play("--seed 3", start)
+    write_file(path_of("torn"), "")
+    for (name, reason) in [
+      ("nothing", "no such file"),
+      ("../game-1", "A name is 1 to 20"),
+      ("torn", "torn can't be loaded: it's damaged or cut short."),
+    ] {
+      refused = run_command("--load {name}")
+      expect refused.exit_code == 1 and refused.stdout == "" and refused.stderr.contains(reason)
+    }
+
+    expect run_command("--load game-1 --seed 3").exit_code == 2
+  })
+}
+
+test "a game that's killed comes back as it was last shown" with scenarios {
+  with_game(() => {
+    run = start_command("--seed 3")
+    expect say(run, "{start}; tend 19; split; tend 8").contains("== 29 May")
+    run.signal(:kill)
+    resumed = play("--load game-1", "tend")
+    expect resumed.contains("1,000  fine  at 5  5,000")
+    expect resumed.contains("== 2 Jun, year 1: 7,230 coppers ==")
+  })
+}
+
+test "the line that ends a game isn't saved" with scenarios {
+  with_game(() => {
+    expect play("--seed 3", "tend 152; next").contains("He turns you out.")
+    expect play("--load game-1", "").contains("== 30 Sep, year 1: 3,000 coppers ==")
+  })
+}
+
+test "a game that can't be saved says so once, and tries again at each change" with scenarios {
+  with_game(() => {
+    write_file("silkworm-saves", "in the way")
+    run = start_command("--seed 3")
+    expect say(run, start).count("can't be saved") == 1
+    remove_file("silkworm-saves")
+    expect say(run, "keep 40").lines().size == 1
+    expect saved_names() == ["game-1"]
+
+    // A new failure is news, and leaves the last save as it was.
+    before = files()
+    set_disk_fault(:full)
+    expect say(run, "keep 41; keep 42").count("can't be saved") == 1
+    expect say(run, "quit").ends_with("This game isn't saved.\n")
+    expect files() == before
+  })
 }

@@ -40,8 +40,6 @@ pub fn Session.replay(seed: u64, steps: [Step]) -> Session? {
   game
 }
 
-pub fn Session.opening(self) -> Lines { manual.welcome(@farm.seed) + pages.morning(@farm) }
-
 pub fn Session.is_over(self) -> Bool { @has_quit or @farm.standing != :renting }
 
 pub fn Session.respond(edit self, line: Str) -> Lines {

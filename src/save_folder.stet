@@ -1,0 +1,48 @@
+// The folder of saves. This is the only module that opens files, and it follows no link there.
+import io
+import ./save_file { max_bytes }
+import ./save_name { SaveName }
+
+const folder_path: Path = "silkworm-saves"
+const extension = ".save"
+
+// How long to wait for another run to finish saving.
+const patience = 5s
+
+pub data Save { name: SaveName, file: List<u8> }
+
+fn file_name(name: SaveName) -> Text { "{name.text}{extension}" }
+
+fn names_in(folder: io.Folder) -> List<SaveName> {
+  folder.list_names().filter_map(entry => {
+    name = try save_name.read(try entry.strip_suffix(extension))
+    if file_name(name) == entry { some(name) } else { none }
+  })
+}
+
+pub fn read(name: SaveName) -> List<u8> {
+  io.Folder.open_to_read(folder_path).read(file_name(name), max_bytes)
+}
+
+// Saves a game that has moved on from `own`, and returns the name that it now has. That's a new one
+// if it had none, or if another run has put something else there.
+pub fn keep_game(own: Save?, file: [u8]) -> SaveName {
+  folder = io.Folder.open_or_create(folder_path)
+  _lock = folder.lock(wait: patience)
+  if own is some(previous) {
+    path = file_name(previous.name)
+    found = folder.read(path, max_bytes) catch io.Error { reason: :missing, .. } {
+      folder.save_new(path, file)
+      return previous.name
+    }
+
+    if found == previous.file {
+      folder.save(path, file)
+      return previous.name
+    }
+  }
+
+  name = save_name.next_game(names_in(folder)) else fail folder.error("", :full)
+  folder.save_new(file_name(name), file)
+  name
+}

@@ -1,0 +1,107 @@
+// One run of the program: the game in hand, and how it's kept.
+import io
+import ./manual
+import ./save_file { Flaw }
+import ./save_folder { Save }
+import ./save_name { SaveName }
+import ./session { Session }
+import ./wording { Lines, paragraph }
+
+pub type Sitting {
+  pub readonly game: Session,
+  source: Save? = none,      // what the game was last saved as, or loaded from
+  is_unsaved: Bool = false,  // It has changed since then, and the player has been told.
+}
+
+// Why a save couldn't be used, in words for the player.
+pub data Trouble { reason: Text }
+
+pub fn Sitting.new(seed: u64) -> Sitting { Sitting { game: Session.new(seed) } }
+
+pub fn Sitting.load(word: Str) -> Sitting {
+  name = read_name(word)
+  attempt("{name.text} can't be loaded", () => {
+    file = save_folder.read(name)
+    Sitting { game: save_file.decode(file), source: Save { name, file } }
+  })
+}
+
+fn read_name(word: Str) -> SaveName {
+  save_name.read(word) else fail Trouble {
+    reason: "A name is 1 to 20 letters a-z, digits or hyphens, and begins with a letter.",
+  }
+}
+
+// If the work fails, the trouble is this heading and then the cause.
+fn attempt<T: Owned>(heading: Str, work: fn() -> T fails io.Error | Flaw) -> T {
+  work() catch e {
+    cause: Text = match e {
+      io.Error(error) => error.unquoted()
+      Flaw(flaw) => flaw.reason
+    }
+
+    fail Trouble { reason: "{heading}: {cause}." }
+  }
+}
+
+pub fn Sitting.welcome(self) -> Lines { manual.welcome(@game.farm.seed) }
+
+pub fn Sitting.respond(edit self, line: Str) -> Lines {
+  require not @game.is_over()
+
+  steps_before = @game.steps.size
+  reply = @game.respond(line)
+  if @game.has_quit { return reply + @whereabouts() }
+
+  // The line that wins or loses isn't saved, so that the ending can be tried again.
+  if @game.steps.size == steps_before or @game.is_over() { return reply }
+  reply + @keep_game()
+}
+
+// The game-N that it keeps itself under. A copy that it was loaded from isn't its own.
+fn Sitting.own_save(self) -> Save? {
+  if @source is some(save) and save.name.number() is not none { save } else { none }
+}
+
+// Returns what the player has to be told, which is usually nothing.
+fn Sitting.keep_game(edit self) -> Lines {
+  own = @own_save()
+  saved = attempt("The game can't be saved, but you can play on", () => {
+    file = save_file.encode(@game)
+    Save { name: save_folder.keep_game(own, file), file }
+  }) catch trouble {
+    if @is_unsaved { return [] }
+    @is_unsaved = true
+    return paragraph(trouble.reason)
+  }
+
+  @source = saved
+  @is_unsaved = false
+  if own is some(previous) and previous.name != saved.name {
+    return paragraph(
+      "Something else has changed {previous.name.text}, so this game is now {saved.name.text}."
+    )
+  }
+
+  []
+}
+
+// This looks at the file, since another run may have replaced or forgotten it.
+fn Sitting.whereabouts(self) -> Lines {
+  if not @is_unsaved and @source is some(save) and is_intact(save) {
+    name = save.name.text
+    return paragraph("This game is saved as {name}. To resume it, start with --load {name}")
+  }
+
+  [
+    if @game.steps.is_empty() {
+      "This game isn't saved, as it hasn't begun."
+    } else {
+      "This game isn't saved."
+    },
+  ]
+}
+
+fn is_intact(save: Save) -> Bool {
+  (save_folder.read(save.name) == save.file) catch _ { false }
+}
