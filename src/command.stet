@@ -38,6 +38,9 @@ pub type Command =
   | guide
   | quit
 
+// A command about saves. Its names haven't been checked yet.
+pub type Errand = whereabouts | save(name: Text, is_over: Bool) | load(name: Text, is_over: Bool)
+
 // A line that isn't a command, with what to tell the player.
 pub data Mistake { advice: Text }
 
@@ -59,9 +62,24 @@ pub table Verb | usage: Str                | summary: Str {
   plan         | "plan"                    | "the leaves that your worms and eggs will need"
   ledger       | "ledger"                  | "every batch, and what it made"
   notes        | "notes [DAYS]"            | "read back the daily notes"
+  save         | "save [NAME [over]]"      | "keep a copy of this moment; over replaces one"
+  load         | "load NAME [over]"        | "pick up a save; over drops unsaved changes"
   help         | "help"                    | "this list"
   guide        | "guide"                   | "how to raise silkworms"
   quit         | "quit"                    | "leave, and be told how to resume"
+}
+
+// Returns none for any other line. If it's an errand of the wrong shape, `parse` gives the usage.
+pub fn parse_errand(line: Str) -> Errand? {
+  lower = line.lower_ascii()
+  match lower.words().list() {
+    ["save"] => :whereabouts
+    ["save", name] => :save(name, false)
+    ["save", name, "over"] => :save(name, true)
+    ["load", name] => :load(name, false)
+    ["load", name, "over"] => :load(name, true)
+    else => none
+  }
 }
 
 // Capitals don't matter.

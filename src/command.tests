@@ -50,6 +50,14 @@ test "a mistake says how to put it right" {
   expect advice("dance") == "That isn't a command. Type help for the list."
 }
 
+test "errands" {
+  expect parse_errand(" SAVE  Noon OVER") == :save("noon", true)
+  expect parse_errand("load over") == :load("over", false)
+  expect parse_errand(each("", "look", "save a b", "load")) is none
+  expect advice("save a b") == "Write it as: save [NAME [over]]"
+  expect advice("load") == "Write it as: load NAME [over]"
+}
+
 test "nothing after a verb can crash the parser" (verb: Verb, rest: List<Text>, today: Day) {
   _ = parse("{verb.name} {rest.join(" ")}", today) catch _ { :help }
 }

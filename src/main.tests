@@ -137,3 +137,92 @@ test "a game that can't be saved says so once, and tries again at each change" w
     expect files() == before
   })
 }
+
+test "a copy comes back in the middle of its day, and goes on as a new game" with scenarios {
+  with_game(() => {
+    _ = play("--seed 3", "{start}; pick 4g; feed a 10g; save noon")
+    before = files()
+    run = start_command("--seed 9")
+    page = say(run, "load NOON")
+    expect page == say(run, "look") and files() == before
+    expect page.contains("== 2 May") and page.contains("18° dry today")
+    expect page.contains(", 6 g more needed") and page.ends_with("18 g   4 g\n")
+    expect say(run, "save").contains("saved as noon.")
+
+    morning = say(run, "tend 1")
+    expect ["ate 10 g. Picked 10 g", "A 62%", "96% fine"].all(part => morning.contains(part))
+    notes = say(run, "notes 2")
+    expect notes.starts_with(" 1 May") and notes.contains("batch 1 hatches")
+    expect say(run, "save").contains("saved as game-2.")
+    expect before.all((path, file) => read_file_bytes(path) == file)
+  })
+}
+
+test "loading doesn't give back the day's picking" with scenarios {
+  with_game(() => {
+    run = start_command("--seed 3")
+    _ = say(run, "keep 0; pick 20kg; save full")
+    page = say(run, "load full")
+    expect page.contains("84.0 kg in leaf, 84.0 kg to spare keeping 0%")
+    expect page.contains("20.0 kg in the basket")
+    expect say(run, "pick 1g") == "You can't pick any more today.\n"
+  })
+}
+
+test "a copy is only replaced by over" with scenarios {
+  with_game(() => {
+    run = start_command("--seed 3")
+    _ = say(run, "{start}; hatch 2 2 jun; save eggs; cancel 2")
+    expect say(run, "save eggs").starts_with("There's already a save called eggs.")
+    page = say(run, "load eggs")
+    expect page.contains("2,400 coppers") and page.contains("2 spoonfuls on 2 Jun")
+    _ = say(run, "cancel 2; save eggs over")
+    expect say(run, "load eggs").contains("year 1: 2,800 coppers")
+    expect say(run, "cancel 2").starts_with("That isn't a batch")
+  })
+}
+
+test "a refused errand changes no file" with scenarios {
+  with_game(() => {
+    run = start_command("--seed 3")
+    _ = say(run, start)
+    (before, page) = (files(), say(run, "look"))
+    for (line, reply) in [
+      ("save ../x", "A name is 1 to 20"),
+      ("save a/b", "A name is 1 to 20"),
+      ("save 7", "A name is 1 to 20"),
+      ("save abcdefghijklmnopqrstu", "A name is 1 to 20"),
+      ("save game-1 over", "Names that begin with game-"),
+      ("save GAME-x", "Names that begin with game-"),
+      ("load nothing", "nothing can't be loaded"),
+    ] {
+      expect say(run, line).starts_with(reply)
+      expect files() == before and say(run, "look") == page
+    }
+  })
+}
+
+test "a file in the folder's place is left alone" with scenarios {
+  with_game(() => {
+    write_file("silkworm-saves", "in the way")
+    before = files()
+    printed = play("--seed 3", "{start}; save x; quit")
+    expect printed.count("can't be saved") == 1 and printed.contains("== 2 May, year 1: 2,800")
+    expect printed.contains("No copy was made") and printed.ends_with("This game isn't saved.\n")
+    expect files() == before
+  })
+}
+
+test "changes that couldn't be saved are only dropped by over" with scenarios {
+  with_game(() => {
+    run = start_command("--seed 3")
+    _ = say(run, start)
+    set_disk_fault(:full)
+    _ = say(run, "tend 1")
+    expect say(run, "load game-1").ends_with("To drop them: load game-1 over\n")
+    expect say(run, "load nothing over; load game-1").ends_with("load game-1 over\n")
+    expect say(run, "look").contains("== 3 May")
+    expect say(run, "load game-1 over").contains("== 2 May")
+    expect say(run, "save").contains("saved as game-1.")
+  })
+}

@@ -46,3 +46,10 @@ pub fn keep_game(own: Save?, file: [u8]) -> SaveName {
   folder.save_new(file_name(name), file)
   name
 }
+
+// Fails with :exists if the name is taken, unless `is_over`.
+pub fn keep_copy(name: SaveName, file: [u8], is_over: Bool) {
+  folder = io.Folder.open_or_create(folder_path)
+  _lock = folder.lock(wait: patience)
+  if is_over { folder.save(file_name(name), file) } else { folder.save_new(file_name(name), file) }
+}

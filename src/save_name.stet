@@ -17,6 +17,9 @@ pub fn read(word: Str) -> SaveName? {
   if is_name(text) { SaveName { text } } else { none }
 }
 
+// True of the names that are left for games to keep themselves under.
+pub fn SaveName.is_reserved(self) -> Bool { @text.starts_with(game_prefix) }
+
 // The N of a game-N.
 pub fn SaveName.number(self) -> Int? { (try @text.strip_prefix(game_prefix)).parse_digits(10) }
 

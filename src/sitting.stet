@@ -1,6 +1,8 @@
 // One run of the program: the game in hand, and how it's kept.
 import io
+import ./command { Errand }
 import ./manual
+import ./pages
 import ./save_file { Flaw }
 import ./save_folder { Save }
 import ./save_name { SaveName }
@@ -49,6 +51,10 @@ pub fn Sitting.welcome(self) -> Lines { manual.welcome(@game.farm.seed) }
 pub fn Sitting.respond(edit self, line: Str) -> Lines {
   require not @game.is_over()
 
+  if command.parse_errand(line) is some(errand) {
+    return @run(errand) catch trouble { paragraph(trouble.reason) }
+  }
+
   steps_before = @game.steps.size
   reply = @game.respond(line)
   if @game.has_quit { return reply + @whereabouts() }
@@ -56,6 +62,44 @@ pub fn Sitting.respond(edit self, line: Str) -> Lines {
   // The line that wins or loses isn't saved, so that the ending can be tried again.
   if @game.steps.size == steps_before or @game.is_over() { return reply }
   reply + @keep_game()
+}
+
+fn Sitting.run(edit self, errand: Errand) -> Lines {
+  match errand {
+    :whereabouts => @whereabouts()
+    :save(word, is_over) => @keep_copy(read_name(word), is_over)
+    :load(word, is_over) => {
+      name = read_name(word)
+      if @is_unsaved and not is_over {
+        fail Trouble {
+          reason: "This game has changes that weren't saved. To drop them: load {name.text} over",
+        }
+      }
+
+      self = Sitting.load(word)
+      pages.morning(@game.farm)
+    }
+  }
+}
+
+fn Sitting.keep_copy(self, name: SaveName, is_over: Bool) -> Lines {
+  if name.is_reserved() {
+    fail Trouble { reason: "Names that begin with game- are for games that keep themselves." }
+  }
+
+  attempt("No copy was made", () => {
+    save_folder.keep_copy(
+      name,
+      save_file.encode(@game),
+      is_over,
+    ) catch io.Error { reason: :exists, .. } {
+      return paragraph(
+        "There's already a save called {name.text}. To replace it: save {name.text} over"
+      )
+    }
+
+    paragraph("This moment is saved as {name.text}. To come back to it: load {name.text}")
+  })
 }
 
 // The game-N that it keeps itself under. A copy that it was loaded from isn't its own.
