@@ -39,7 +39,12 @@ pub type Command =
   | quit
 
 // A command about saves. Its names haven't been checked yet.
-pub type Errand = whereabouts | save(name: Text, is_over: Bool) | load(name: Text, is_over: Bool)
+pub type Errand =
+  | whereabouts
+  | save(name: Text, is_over: Bool)
+  | load(name: Text, is_over: Bool)
+  | list
+  | forget(name: Text)
 
 // A line that isn't a command, with what to tell the player.
 pub data Mistake { advice: Text }
@@ -64,6 +69,8 @@ pub table Verb | usage: Str                | summary: Str {
   notes        | "notes [DAYS]"            | "read back the daily notes"
   save         | "save [NAME [over]]"      | "keep a copy of this moment; over replaces one"
   load         | "load NAME [over]"        | "pick up a save; over drops unsaved changes"
+  saves        | "saves"                   | "list your copies, and each game-N that kept itself"
+  forget       | "forget NAME"             | "delete a save"
   help         | "help"                    | "this list"
   guide        | "guide"                   | "how to raise silkworms"
   quit         | "quit"                    | "leave, and be told how to resume"
@@ -78,6 +85,8 @@ pub fn parse_errand(line: Str) -> Errand? {
     ["save", name, "over"] => :save(name, true)
     ["load", name] => :load(name, false)
     ["load", name, "over"] => :load(name, true)
+    ["saves"] => :list
+    ["forget", name] => :forget(name)
     else => none
   }
 }

@@ -13,6 +13,7 @@ test "the suggested opening raises a batch of fine cocoons" with scenarios {
     expect played.exit_code == 0 and played.stderr == ""
     expect played.stdout.contains("The reeler grades batch 1: 2,000 cocoons from 2,000 eggs.")
     expect played.stdout.contains("She pays you 10,000 coppers.")
+    remove_file(path_of("game-1"))  // Or else the welcome would mention it.
     expect run_command("--seed 3", input: input) == played
   })
 }
@@ -68,15 +69,16 @@ fn has_folder() -> Bool {
 
 test "a game keeps itself from its first change, and goes on under that name" with scenarios {
   with_game(() => {
-    _ = play("--seed 3", "look; help; hatch 0; keep 50; split; quit")
+    _ = play("--seed 3", "look; help; hatch 0; keep 50; split; saves; forget x; load x; quit")
     expect files().is_empty() and not has_folder()
     expect play("--seed 3", "{start}; quit")
       .ends_with("This game is saved as game-1. To resume it, start with --load game-1\n")
 
-    resumed = play("--load game-1", "tend 1")
+    resumed = play("--load game-1", "tend 1; saves")
     expect resumed.starts_with("\n== 2 May, year 1: 2,800 coppers ==")
     expect resumed.contains("== 3 May, year 1: 2,788 coppers ==")
-    expect saved_names() == ["game-1"]
+    expect resumed.lines().last_items(2)
+      == ["  Name     Date  Year  Purse  Seed", "  game-1  3 May     1  2,788     3"]
 
     first = read_file_bytes(path_of("game-1"))
     expect play("--seed 3", "keep 40; quit").contains("saved as game-2.")
@@ -154,6 +156,11 @@ test "a copy comes back in the middle of its day, and goes on as a new game" wit
     notes = say(run, "notes 2")
     expect notes.starts_with(" 1 May") and notes.contains("batch 1 hatches")
     expect say(run, "save").contains("saved as game-2.")
+    expect say(run, "saves").lines()[1..] == [
+      "  game-1  2 May     1  2,800     3",
+      "  game-2  3 May     1  2,788     3",
+      "  noon    2 May     1  2,800     3",
+    ]
     expect before.all((path, file) => read_file_bytes(path) == file)
   })
 }
@@ -195,6 +202,8 @@ test "a refused errand changes no file" with scenarios {
       ("save game-1 over", "Names that begin with game-"),
       ("save GAME-x", "Names that begin with game-"),
       ("load nothing", "nothing can't be loaded"),
+      ("forget nothing", "nothing can't be forgotten"),
+      ("forget game-1", "This game keeps itself as game-1"),
     ] {
       expect say(run, line).starts_with(reply)
       expect files() == before and say(run, "look") == page
@@ -224,5 +233,38 @@ test "changes that couldn't be saved are only dropped by over" with scenarios {
     expect say(run, "look").contains("== 3 May")
     expect say(run, "load game-1 over").contains("== 2 May")
     expect say(run, "save").contains("saved as game-1.")
+  })
+}
+
+test "a damaged save is refused, marked, and can be forgotten" with scenarios {
+  with_game(() => {
+    run = start_command("--seed 3")
+    _ = say(run, "{start}; save good")
+    good = read_file_bytes(path_of("good")) else panic("it was saved")
+    page = say(run, "look")
+    for at in 0..good.size {
+      var changed = copy good
+      changed[at] ^= 1
+      for damaged in [copy good[..at], changed] {
+        write_file(path_of("good"), damaged)
+        expect say(run, "load good") == "good can't be loaded: it's damaged or cut short.\n"
+        expect say(run, "look") == page
+        expect say(run, "saves").lines()[1..] == [
+          "  game-1  2 May     1  2,800     3",
+          "  good                              can't be loaded",
+        ]
+        expect say(run, "forget good") == "good is forgotten.\n"
+        expect saved_names() == ["game-1"]
+      }
+    }
+  })
+}
+
+test "the welcome speaks of saves only if there are some" with scenarios {
+  with_game(() => {
+    for stray in ["notes.txt", "Loud.save", "7.save"] { write_file("silkworm-saves/{stray}", "") }
+    printed = play("--seed 3", "saves; keep 40")
+    expect printed.contains("There are no saves yet.") and not printed.contains("Type saves")
+    expect play("", "").contains("Type saves to list them, and load NAME")
   })
 }

@@ -9,7 +9,7 @@ import ./room { Room }
 import ./wording { Lines, columns, hanging, paragraph, weight }
 import ./worm { Grade, Instar, chilly_below, stifling_above }
 
-pub fn welcome(seed: u64) -> Lines {
+pub fn welcome(seed: u64, has_saves: Bool) -> Lines {
   title: Lines = ["A HOUSE FULL OF SILKWORMS (seed {seed})", ""]
   opening: Lines = [
     "",
@@ -19,6 +19,10 @@ pub fn welcome(seed: u64) -> Lines {
     "  warm hall 25",
     "  tend",
   ]
+  resuming: Lines = [
+    "",
+    "You have saved games. Type saves to list them, and load NAME to pick one up.",
+  ]
   title
     + paragraph(
       "You have rented a house with twelve trays and eight mulberry trees. Each 30 September the "
@@ -26,10 +30,19 @@ pub fn welcome(seed: u64) -> Lines {
         + "{house_price.with_commas()} if the grove's health is at least {health_to_buy}%."
     )
     + opening
+    + if has_saves { resuming } else { [] }
 }
 
 pub fn help() -> Lines {
-  columns("ll", Verb.all.map(verb => row(verb.usage, verb.summary)))
+  columns("ll", Verb.all.map(verb => row(verb.usage, verb.summary))) + topic(
+    "Saves",
+    """
+      Each game keeps itself as game-N in the folder silkworm-saves, after every change but the
+      one that wins or loses. To resume one, type load NAME, or start with --load NAME. Type save
+      alone for this game's name. Name a copy with 1 to 20 letters, digits or hyphens, beginning
+      with a letter, but not with game-. Playing on never changes a copy.
+      """,
+  )
 }
 
 fn row(first: Str, second: Str) -> List<Text> { [first, second] }
@@ -115,7 +128,9 @@ fn appetites() -> Lines {
 }
 
 test "the manual fits a terminal" {
-  for line in welcome(u64.max_value()) + help() + guide() { expect line.char_count() <= 80 }
+  for line in welcome(u64.max_value(), has_saves: true) + help() + guide() {
+    expect line.char_count() <= 80
+  }
 }
 
 test "the guide says how long an unfed worm lasts" {

@@ -20,6 +20,11 @@ fn names_in(folder: io.Folder) -> List<SaveName> {
   })
 }
 
+pub fn names() -> List<SaveName> {
+  folder = io.Folder.open_to_read(folder_path) catch io.Error { reason: :missing, .. } { return [] }
+  save_name.in_order(names_in(folder))
+}
+
 pub fn read(name: SaveName) -> List<u8> {
   io.Folder.open_to_read(folder_path).read(file_name(name), max_bytes)
 }
@@ -52,4 +57,11 @@ pub fn keep_copy(name: SaveName, file: [u8], is_over: Bool) {
   folder = io.Folder.open_or_create(folder_path)
   _lock = folder.lock(wait: patience)
   if is_over { folder.save(file_name(name), file) } else { folder.save_new(file_name(name), file) }
+}
+
+pub fn forget(name: SaveName) {
+  folder = io.Folder.open_to_edit(folder_path)
+  _lock = folder.lock(wait: patience)
+  if folder.stat(file_name(name)) is none { fail folder.error(file_name(name), :missing) }
+  folder.remove(file_name(name))
 }

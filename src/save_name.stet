@@ -23,6 +23,11 @@ pub fn SaveName.is_reserved(self) -> Bool { @text.starts_with(game_prefix) }
 // The N of a game-N.
 pub fn SaveName.number(self) -> Int? { (try @text.strip_prefix(game_prefix)).parse_digits(10) }
 
+// The game-N by number, and then the rest alphabetically.
+pub fn in_order(names: [SaveName]) -> List<SaveName> {
+  names.sorted_by(name => (name.number() is none, name.number() else 0, name.text[..]))
+}
+
 // One more than the highest game-N, or none if that's too long to be a name.
 pub fn next_game(taken: [SaveName]) -> SaveName? {
   highest = taken.filter_map(name => name.number()).max() else 0
@@ -40,4 +45,9 @@ test "a new game is numbered one more than the highest" {
   expect next_game([])?.text == "game-1"
   expect next_game(names.filter_map(word => read(word)))?.text == "game-11"
   expect next_game(["game-999999999999999"].filter_map(word => read(word))) is none
+}
+
+test "games are listed by number, before the copies" {
+  names = ["zed", "game-10", "a-b", "game-9", "a"].filter_map(word => read(word))
+  expect in_order(names).map(name => name.text) == ["game-9", "game-10", "a", "a-b", "zed"]
 }

@@ -1,5 +1,6 @@
 // One run of the program: the game in hand, and how it's kept.
 import io
+import ./calendar { date_text }
 import ./command { Errand }
 import ./manual
 import ./pages
@@ -7,7 +8,7 @@ import ./save_file { Flaw }
 import ./save_folder { Save }
 import ./save_name { SaveName }
 import ./session { Session }
-import ./wording { Lines, paragraph }
+import ./wording { Lines, columns, paragraph }
 
 pub type Sitting {
   pub readonly game: Session,
@@ -46,7 +47,11 @@ fn attempt<T: Owned>(heading: Str, work: fn() -> T fails io.Error | Flaw) -> T {
   }
 }
 
-pub fn Sitting.welcome(self) -> Lines { manual.welcome(@game.farm.seed) }
+pub fn Sitting.welcome(self) -> Lines {
+  // If the folder can't be read, the player is told at the first change.
+  names = save_folder.names() catch _ { [] }
+  manual.welcome(@game.farm.seed, has_saves: not names.is_empty())
+}
 
 pub fn Sitting.respond(edit self, line: Str) -> Lines {
   require not @game.is_over()
@@ -79,6 +84,8 @@ fn Sitting.run(edit self, errand: Errand) -> Lines {
       self = Sitting.load(word)
       pages.morning(@game.farm)
     }
+    :list => listing()
+    :forget(word) => @forget(read_name(word))
   }
 }
 
@@ -100,6 +107,29 @@ fn Sitting.keep_copy(self, name: SaveName, is_over: Bool) -> Lines {
 
     paragraph("This moment is saved as {name.text}. To come back to it: load {name.text}")
   })
+}
+
+fn Sitting.forget(self, name: SaveName) -> Lines {
+  if @own_save()?.name == name {
+    fail Trouble { reason: "This game keeps itself as {name.text}, so that can't be forgotten." }
+  }
+
+  attempt("{name.text} can't be forgotten", () => save_folder.forget(name))
+  ["{name.text} is forgotten."]
+}
+
+fn listing() -> Lines {
+  names = attempt("The saves can't be listed", () => save_folder.names())
+  if names.is_empty() { return ["There are no saves yet."] }
+  heading: List<Text> = ["Name", "Date", "Year", "Purse", "Seed", ""]
+  columns("lrrrrl", [heading] + names.map(name => listing_row(name)))
+}
+
+// Each save is really loaded, since nothing less shows that it can be.
+fn listing_row(name: SaveName) -> List<Text> {
+  loaded = Sitting.load(name.text) catch _ { return [name.text, "", "", "", "", "can't be loaded"] }
+  farm = loaded.game.farm
+  [name.text, date_text(farm.day), "{farm.year}", farm.purse.with_commas(), "{farm.seed}", ""]
 }
 
 // The game-N that it keeps itself under. A copy that it was loaded from isn't its own.
