@@ -1,7 +1,7 @@
 // These tests run the real main on a simulated machine.
 import server/scenarios {
-  HostProcess, main_host, read_file_bytes, remove_file, run_command, set_disk_fault, start_command,
-  write_file,
+  HostProcess, check_concurrent, main_host, read_file_bytes, remove_file, run_command,
+  set_disk_fault, start_command, write_file,
 }
 
 fn with_game(scene: fn()) { scenarios.run(main, autostart: false, scene) }
@@ -266,5 +266,113 @@ test "the welcome speaks of saves only if there are some" with scenarios {
     printed = play("--seed 3", "saves; keep 40")
     expect printed.contains("There are no saves yet.") and not printed.contains("Type saves")
     expect play("", "").contains("Type saves to list them, and load NAME")
+  })
+}
+
+type Line = Int where 0 <= it < lines_to_try.size
+
+const lines_to_try: List<Text> = [
+  "hatch 1", "hatch 2 20 may", "cancel 2", "warm nursery 28", "warm nursery off", "warm hall 20",
+  "keep 100", "keep 35", "pick", "pick 9g", "pick 20kg from 8", "feed", "feed a", "feed b 5g",
+  "split", "split a", "merge b a", "sort a", "give b", "next", "tend", "tend 2", "plan", "notes 30",
+]
+
+test "a loaded game answers every later line as if it had never stopped" (
+  seed: u64,
+  before: List<Line>,
+  after: List<Line>,
+) with scenarios {
+  set_time_limit(120s)
+  opening = start + before.map(at => "; {lines_to_try[at]}").join("")
+  rest = "look" + after.map(at => "; {lines_to_try[at]}").join("") + "; trees; ledger; notes 153"
+  with_game(() => {
+    stopped = play("--seed {seed}", opening)
+    if stopped.contains("He turns you out") { return }
+    resumed = play("--load game-1", rest)
+    remove_file(path_of("game-1"))
+    page = play("--seed {seed}", "{opening}; look").trim_prefix(stopped)
+    remove_file(path_of("game-1"))
+    expect play("--seed {seed}", "{opening}; {rest}") == stopped + resumed.trim_prefix(page)
+  })
+}
+
+test "a kill, a power cut or a failing disk leaves each save as it was or as it was to be"
+    with scenarios {
+  with_game(() => {
+    _ = play("--seed 3", "{start}; save noon; tend 1")
+    before = files()
+    (options, line) = each(
+      ("--load game-1", "tend 1"),
+      ("--load game-1", "save noon over"),
+      ("--load game-1", "save dusk"),
+      ("--load game-1", "forget noon"),
+      ("--load noon", "keep 40"),
+    )
+    _ = play(options, line)
+    after = files()
+    for path, _ in after { remove_file(path) }
+    for path, file in before { write_file(path, file) }
+
+    simulate(() => { _ = run_command(options, input: typed(line)) })
+    for path in ["game-1", "game-2", "noon", "dusk"].map(name => path_of(name)) {
+      expect [before.get(path), after.get(path)].has(read_file_bytes(path))
+    }
+  })
+}
+
+test "games that start at once get different names" with scenarios {
+  with_game(() => {
+    check_concurrent("--seed 3", "--seed 4", first_input: "keep 40\n", second_input: "keep 41\n")
+  })
+}
+
+test "two runs of one game never overwrite each other" with scenarios {
+  with_game(() => {
+    _ = play("--seed 3", start)
+    (first, second) = (start_command("--load game-1"), start_command("--load game-1"))
+    expect say(first, "keep 40; save").contains("saved as game-1.")
+    expect say(second, "save") == "This game isn't saved.\n"
+    expect say(second, "keep 41").contains("so this game is now game-2.")
+    _ = say(first, "next") + say(second, "next")
+    expect play("--load game-1", "").contains("keeping 40%")
+    expect play("--load game-2", "").contains("keeping 41%")
+  })
+}
+
+test "when runs race for one name, every change that's accepted is kept" with scenarios {
+  with_game(() => {
+    _ = play("--seed 3", start)
+    keeps = [40, 41, 42]
+    runs = keeps.map(_ => start_command("--load game-1"))
+    scenarios.wait(1s)
+    simulate(except: [:crash, :power_loss], () => {
+      for at, run in runs { run.type_text("keep {keeps[at]}\nquit\n") }
+      for run in runs { expect run.wait_for_exit(60s) is not none }
+    })
+
+    for at, run in runs {
+      // The simulation can make its input unreadable, which has always ended a run.
+      is_cut_off = run.stderr().contains("standard input")
+      expect run.exit_code() == Int(is_cut_off)
+      if is_cut_off { continue }
+      if run.stdout().cut_text("--load ").1 is some(name) {
+        expect play("--load {name.trim()}", "").contains("keeping {keeps[at]}%")
+      } else {
+        expect run.stdout().ends_with("This game isn't saved.\n")
+      }
+    }
+  })
+}
+
+test "a game that was forgotten elsewhere takes its name back only if it's free" with scenarios {
+  with_game(() => {
+    run = start_command("--seed 3")
+    _ = say(run, start)
+    _ = play("", "forget game-1")
+    expect say(run, "keep 40; save").contains("saved as game-1.")
+    _ = play("--seed 4", "forget game-1; keep 41")
+    other = read_file_bytes(path_of("game-1"))
+    expect say(run, "keep 42; save").contains("saved as game-2.")
+    expect read_file_bytes(path_of("game-1")) == other
   })
 }

@@ -6,7 +6,7 @@ import ./save_name { SaveName }
 const folder_path: Path = "silkworm-saves"
 const extension = ".save"
 
-// How long to wait for another run to finish saving.
+// How long to wait for another run to finish saving the same game.
 const patience = 5s
 
 pub data Save { name: SaveName, file: List<u8> }
@@ -33,35 +33,51 @@ pub fn read(name: SaveName) -> List<u8> {
 // if it had none, or if another run has put something else there.
 pub fn keep_game(own: Save?, file: [u8]) -> SaveName {
   folder = io.Folder.open_or_create(folder_path)
-  _lock = folder.lock(wait: patience)
   if own is some(previous) {
-    path = file_name(previous.name)
-    found = folder.read(path, max_bytes) catch io.Error { reason: :missing, .. } {
-      folder.save_new(path, file)
-      return previous.name
-    }
-
-    if found == previous.file {
-      folder.save(path, file)
-      return previous.name
-    }
+    if move_on(previous, file) { return previous.name }
   }
 
-  name = save_name.next_game(names_in(folder)) else fail folder.error("", :full)
-  folder.save_new(file_name(name), file)
-  name
+  var taken = names_in(folder)
+  loop {
+    name = save_name.next_game(taken) else fail folder.error("", :full)
+    if create(folder, name, file) { return name }
+    taken.push(name)
+  }
 }
 
-// Fails with :exists if the name is taken, unless `is_over`.
-pub fn keep_copy(name: SaveName, file: [u8], is_over: Bool) {
+type Taken {}
+
+// Returns false, and leaves the file alone, if it's no longer what this game last saw there.
+fn move_on(previous: Save, file: [u8]) -> Bool {
+  io.update("{folder_path}/{file_name(previous.name)}", max_bytes, wait: patience, found => {
+    if found is some(contents) and contents != previous.file { fail Taken {} }
+    copy file
+  }) catch Taken(_) {
+    return false
+  }
+
+  true
+}
+
+// Returns false if the name is taken, or another run is just taking it.
+fn create(folder: io.Folder, name: SaveName, file: [u8]) -> Bool {
+  folder.save_new(file_name(name), file) catch io.Error { reason: :exists | :busy, .. } {
+    return false
+  }
+
+  true
+}
+
+// Returns false if the name is taken, unless `is_over`.
+pub fn keep_copy(name: SaveName, file: [u8], is_over: Bool) -> Bool {
   folder = io.Folder.open_or_create(folder_path)
-  _lock = folder.lock(wait: patience)
-  if is_over { folder.save(file_name(name), file) } else { folder.save_new(file_name(name), file) }
+  if not is_over { return create(folder, name, file) }
+  folder.save(file_name(name), file)
+  true
 }
 
 pub fn forget(name: SaveName) {
   folder = io.Folder.open_to_edit(folder_path)
-  _lock = folder.lock(wait: patience)
   if folder.stat(file_name(name)) is none { fail folder.error(file_name(name), :missing) }
   folder.remove(file_name(name))
 }

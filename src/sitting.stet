@@ -94,19 +94,17 @@ fn Sitting.keep_copy(self, name: SaveName, is_over: Bool) -> Lines {
     fail Trouble { reason: "Names that begin with game- are for games that keep themselves." }
   }
 
-  attempt("No copy was made", () => {
-    save_folder.keep_copy(
-      name,
-      save_file.encode(@game),
-      is_over,
-    ) catch io.Error { reason: :exists, .. } {
-      return paragraph(
-        "There's already a save called {name.text}. To replace it: save {name.text} over"
-      )
-    }
-
-    paragraph("This moment is saved as {name.text}. To come back to it: load {name.text}")
+  is_kept = attempt("No copy was made", () => {
+    save_folder.keep_copy(name, save_file.encode(@game), is_over)
   })
+
+  if not is_kept {
+    fail Trouble {
+      reason: "There's already a save called {name.text}. To replace it: save {name.text} over",
+    }
+  }
+
+  paragraph("This moment is saved as {name.text}. To come back to it: load {name.text}")
 }
 
 fn Sitting.forget(self, name: SaveName) -> Lines {
