@@ -15,6 +15,17 @@ pub fn perform(edit farm: Farm, action: Action) -> Lines {
   claim if fails { identical(farm, old farm) }
   claim action is :give(_) or same_worms((old farm).house, farm.house)
 
+  shows_trays = action is :split_onto(_, _) | :split_within(_, _) | :merge(_, _) | :sort(_, _)
+    or (action is :split_crowded and not crowded_trays(farm).is_empty())
+  reply = carry_out(edit farm, action)
+  if shows_trays { reply + pages.trays(farm) } else { reply }
+}
+
+// This leaves out the page of trays, which would be most of the work of loading a large game.
+pub fn carry_out(edit farm: Farm, action: Action) -> Lines {
+  claim if fails { identical(farm, old farm) }
+  claim action is :give(_) or same_worms((old farm).house, farm.house)
+
   match action {
     :hatch(spoons, day) => hatch(edit farm, spoons, day)
     :cancel(index) => {
@@ -36,19 +47,18 @@ pub fn perform(edit farm: Farm, action: Action) -> Lines {
       ]
     }
     :split_crowded => split_crowded(edit farm)
-    :split_onto(from, others) => split(edit farm, from, others) + pages.trays(farm)
+    :split_onto(from, others) => split(edit farm, from, others)
     :split_within(from, room) => {
       others = farm.trays_to_split_onto(from, room)
-      split(edit farm, from, others) + pages.trays(farm)
+      split(edit farm, from, others)
     }
     :merge(from, place) => {
       to = farm.merge(from, place)
-      paragraph("You tip tray {letter(from)} into {where_is(to)}.") + pages.trays(farm)
+      paragraph("You tip tray {letter(from)} into {where_is(to)}.")
     }
     :sort(from, place) => {
       to = farm.sort(from, place)
       paragraph("You sort tray {letter(from)}, lifting the odd ones into {where_is(to)}.")
-        + pages.trays(farm)
     }
     :give(id) => ["A neighbor carries off {counted(farm.give_away(id), "worm")}."]
   }
@@ -150,15 +160,17 @@ fn split(edit farm: Farm, from: TrayId, others: [TrayId]) -> Lines {
   ["You spread tray {letter(from)} over {letters(([from] + others).sorted())}."]
 }
 
+fn crowded_trays(farm: Farm) -> List<TrayId> {
+  all_trays().filter(id => farm.house.trays[id].crowding() > 100)
+}
+
 // If the empty trays won't go round, the most crowded get them.
 fn split_crowded(edit farm: Farm) -> Lines {
   // A refusal partway through would leave the earlier trays split.
   claim succeeds
   claim same_worms((old farm).house, farm.house)
 
-  crowded = all_trays()
-    .filter(id => farm.house.trays[id].crowding() > 100)
-    .sorted_by(id => -farm.house.trays[id].crowding())
+  crowded = crowded_trays(farm).sorted_by(id => -farm.house.trays[id].crowding())
   if crowded.is_empty() { return ["No tray is crowded. To split one anyway, name it."] }
 
   var lines = Lines()
@@ -173,5 +185,5 @@ fn split_crowded(edit farm: Farm) -> Lines {
     }
   }
 
-  lines + pages.trays(farm)
+  lines
 }

@@ -28,7 +28,7 @@ pub fn Session.replay(seed: u64, steps: [Step]) -> Session? {
   var game = Session.new(seed)
   for step in steps {
     match step {
-      :act(action) => _ = actions.perform(edit game.farm, action) catch _ { return none }
+      :act(action) => _ = actions.carry_out(edit game.farm, action) catch _ { return none }
       :next => _ = game.sleep()
       :tend => _ = game.tend_one_day()
     }
