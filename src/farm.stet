@@ -1,5 +1,5 @@
 // The whole state of a game, and what the keeper can do in a day. It uses no ports.
-part night, rearranging, winter
+part night, particulars, rearranging, winter
 
 import bytes { Bytes }
 import ./batch { Batch, most_worms, spoon_price }
@@ -61,11 +61,6 @@ pub type Farm {
       and @standing == old @standing
       and @spent_on_charcoal == old @spent_on_charcoal
   }
-
-Farm is Bytes
-
-// A save keeps a hash of these bytes, so any change to the types in a Farm retires the old saves.
-pub fn Farm.to_bytes(self) -> List<u8> { bytes.encode(self) }
 
 spec fn all_living(batches: [Batch]) -> Int { batches.sum(batch => batch.living) }
 
