@@ -43,6 +43,8 @@ pub fn decode(file: [u8]) -> Session {
 }
 
 fn resume(body: [u8]) -> Session? {
+  claim if result is some(game) { not game.is_over() }
+
   contents = try bytes.try_decode<Contents>(body)
   if contents.rules_version != rules_version { return none }
   game = try Session.replay(contents.seed, contents.steps)

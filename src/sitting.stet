@@ -56,6 +56,13 @@ pub fn Sitting.welcome(self) -> Lines {
 pub fn Sitting.respond(edit self, line: Str) -> Lines {
   require not @game.is_over()
 
+  // Play never touches a save but by keeping the game, and only when the line changed it and didn't
+  // end it.
+  claim never uses files except [files.read, Sitting.run, save_folder.keep_game]
+  claim before Sitting.keep_game(now) {
+    now.game.steps.size > (old @game).steps.size and not now.game.is_over()
+  }
+
   if command.parse_errand(line) is some(errand) {
     return @run(errand) catch trouble { paragraph(trouble.reason) }
   }
@@ -70,6 +77,22 @@ pub fn Sitting.respond(edit self, line: Str) -> Lines {
 }
 
 fn Sitting.run(edit self, errand: Errand) -> Lines {
+  // Only a load that succeeds changes the game in hand, and only over drops unsaved changes.
+  claim (succeeds and errand is :load(_, _)) or identical(self, old self)
+  claim if old @is_unsaved and errand is :load(_, false) { fails }
+
+  // No errand replaces a file without over, or removes one but forget.
+  claim before io.Folder.save(_, _, _, _, _) { errand is :save(_, true) }
+  claim before io.Folder.remove(_, _, _) { errand is :forget(_) }
+  claim never uses files except [
+    files.read,
+    io.Folder.open_or_create,
+    io.Folder.open_to_edit,
+    io.Folder.save_new,
+    io.Folder.save,
+    io.Folder.remove,
+  ]
+
   match errand {
     :whereabouts => @whereabouts()
     :save(word, is_over) => @keep_copy(read_name(word), is_over)
@@ -90,6 +113,8 @@ fn Sitting.run(edit self, errand: Errand) -> Lines {
 }
 
 fn Sitting.keep_copy(self, name: SaveName, is_over: Bool) -> Lines {
+  claim before save_folder.keep_copy(target, _, _) { not target.text.starts_with("game-") }
+
   if name.is_reserved() {
     fail Trouble { reason: "Names that begin with game- are for games that keep themselves." }
   }
