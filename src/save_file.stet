@@ -36,9 +36,9 @@ pub fn encode(game: Session) -> List<u8> {
   file
 }
 
-pub fn decode(file: [u8]) -> Session {
+pub fn decode(file: [u8], limits: tasks.Limits = replay_limits) -> Session {
   body = unseal(file) else fail Flaw.damaged
-  game = tasks.isolated(limits: replay_limits, () => resume(body)) catch _ { fail Flaw.too_long }
+  game = tasks.isolated(limits: limits, () => resume(body)) catch _ { fail Flaw.too_long }
   game else fail Flaw.unresumable
 }
 

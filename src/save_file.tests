@@ -1,4 +1,5 @@
 import codec
+import sim
 
 fn played(seed: u64, lines: Str) -> Session {
   var game = Session.new(seed)
@@ -86,4 +87,11 @@ test "whatever steps a file has, it's refused or is the game that they play" (
   } else {
     expect decode(file) == game
   }
+}
+
+test "a save that needs too much memory is refused, and the program goes on" {
+  sim.allow_panics(1)
+  file = encode(played(3, "hatch 15; next"))
+  expect decode(file, tasks.Limits { memory: 100_000 }) fails Flaw.too_long
+  expect decode(file).farm.day == 1
 }

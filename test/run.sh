@@ -14,6 +14,11 @@ grep -q '100,000 worms' game
 grep -q 'Starved to death' game
 grep -q 'turns you out' game
 
+# It was kept up to its last day, and ends the same way when it's loaded.
+echo 'tend 1' | "$PROGRAM" --load game-1 > again
+grep -q '== 30 Sep, year 2' again
+test "$(tail -n 11 again)" = "$(tail -n 11 game)"
+
 # A line of 10 MB, bytes that aren't text, and a last line with no ending.
 { head -c 10000000 /dev/zero | tr '\0' 'x'; printf '\n\377\376\nhatch 1'; } | "$PROGRAM" > odd
 test "$(grep -c "That isn't a command" odd)" = 2
