@@ -81,6 +81,7 @@ The game's own `guide` gives the numbers for worms, warmth, picking, trees and p
 - You're told once that a game can't be saved, and again only if saving has worked in between.
 - `quit`, and `save` alone, look at the file before they say that the game is saved. A copy that
   you've loaded and not changed counts as saved under the copy's name.
-- A save is the file NAME.save. Other files in the folder are ignored, and no link in it is followed.
+- A save is the file NAME.save. Other files in the folder are ignored, and no link in it is
+  followed.
 - So that no file can crash or hang the game, a save can have at most 4 MB, and its replay at most a
   minute of computing and 1 GB of memory. A three-year game takes a few kilobytes.

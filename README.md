@@ -20,6 +20,31 @@ The seed chooses the weather, and is random if you leave it out. Type one comman
 hand, use `pick`, `feed` and `next`. When trays get crowded or out of step, `split`, `merge` and
 `sort` them. `help` lists every command, and `guide` explains worms, warmth and trees.
 
+## Saves
+Every game keeps itself, in the folder `silkworm-saves` under the one where you start it. Its first
+change names it `game-N`, and it's saved after each line that changes it, except the one that wins
+or loses. If it can't be saved you're told once, and it tries again at each change. To resume:
+
+    tmp/main --load game-1
+
+That skips the welcome, and exits with 1 if it can't load. It can't be used with `--seed`.
+
+| Command | What it does |
+|-|-|
+| `save`, `quit` | Tell you the game's name and how to resume it, or that it isn't saved. |
+| `save NAME [over]` | Keeps a copy that further play never changes. `over` replaces one of that name. |
+| `load NAME [over]` | Replaces the game in hand. `over` drops changes that couldn't be saved. |
+| `saves` | Lists each save's name, date, year, purse and seed, and marks any that can't be loaded. |
+| `forget NAME` | Deletes a save, unless the game in hand keeps itself under that name. |
+
+A name is 1 to 20 letters a-z, digits or hyphens, and begins with a letter. Capitals don't matter,
+and a copy's name can't begin with `game-`. A loaded `game-N` goes on under that name, and a loaded
+copy gets a new `game-N` at its first change.
+
+A save holds the seed and your moves, and loading plays them again. It's refused if it's damaged, or
+if that doesn't give the same farm and notes, as may happen in another version. `saves` loads each
+one to find out, which takes about a second for thirty three-year games.
+
 ## What's proved
 - **Worms.** In a night, each worm that stays is the same worm, a day older and grown by exactly its
   own meal, at the temperature of its own room. Only new hatchlings join them. An eating worm that
@@ -50,10 +75,18 @@ hand, use `pick`, `feed` and `next`. When trays get crowded or out of step, `spl
   grove as the winter leaves it, and the purse after the last sale.
 - **Refusals.** A line that's blank, mistaken or refused changes nothing, and nor does reading a
   page.
-- **Crashes.** No line can make the game hang or panic, with two exceptions, which are in
-  src/bounds.stet. It panics if you earn over a billion coppers, or if a worm's age, hunger or strain
-  passes 2^56. This supposes that memory doesn't run out, that output can be written, and that some
-  unproved library code works as its authors say.
+- **Saves.** A line of play writes only to keep the game, and never if it made no move or ended the
+  game. Of the commands about saves, only `save NAME over` replaces a file, only `forget` removes
+  one, and only a `load` that succeeds changes the game in hand. No copy's name begins with `game-`.
+- **Crashes.** No line of play can make the game hang, and no line or save can make it panic, with
+  two exceptions, which are in src/bounds.stet. It panics if you earn over a billion coppers, or if a
+  worm's age, hunger or strain passes 2^56. This supposes that memory doesn't run out, that output
+  can be written, and that some unproved library code works as its authors say.
+
+## What's checked as it runs
+- Each load compares a checksum of the file, and then a hash of the farm and notes that come back.
+- A save that panics, or takes too much time or memory, is stopped and refused.
+- The limits in package.stet deny every file outside `silkworm-saves`.
 
 ## What's only tested
 The proofs follow these wherever they lead, and don't say that they're right.
@@ -68,5 +101,9 @@ The proofs follow these wherever they lead, and don't say that they're right.
 - That a split moves any worms and leaves the trays equally full, that a sort is allowed and moves
   the right worms, and which empty trays are chosen.
 - That a line is read as the command that it means, and that the command is carried out.
+- That every change is saved, that a loaded game goes on just as it would have, and that a kill, a
+  power cut or a failing disk leaves each save whole.
+- That games get different names and never overwrite each other, that `load` and `forget` know when
+  to refuse, and that saving and loading finish.
 - When `tend` stops, the warnings, the plan, and all that's printed.
 - The balance: scripted keepers show that care wins, stripping the trees loses and sorting pays.

@@ -12,7 +12,8 @@ const rules_version = 1
 data Contents { rules_version: Int, seed: u64, steps: List<Step>, fingerprint: u64 }
 Contents is Bytes { is_saved = true }
 
-// These leave room for games of a thousand years, and stop a made-up file from crashing this one.
+// These leave room for games of centuries, and stop a made-up file from crashing or hanging this
+// one.
 pub const max_bytes = 4_000_000
 const replay_limits = tasks.Limits { cpu: :total(60s), memory: 1 << 30 }
 
