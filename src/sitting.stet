@@ -58,7 +58,7 @@ pub fn Sitting.respond(edit self, line: Str) -> Lines {
 
   // Play never touches a save but by keeping the game, and only when the line changed it and didn't
   // end it.
-  claim never uses files except [files.read, Sitting.run, save_folder.keep_game]
+  claim never uses files except [files.read, Sitting.run, Sitting.keep_game]
   claim before Sitting.keep_game(now) {
     now.game.steps.size > (old @game).steps.size and not now.game.is_over()
   }
