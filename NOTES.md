@@ -1,11 +1,10 @@
 # Notes
 
 ## Open questions
-- **What if two runs load the same `game-N`?** The ticket says that it keeps that name, and also that
-  games that run at once get different names. Here the first to change keeps it, and the other is
-  given a new `game-N` at its next change, and told so. Neither overwrites the other.
-- **Should saves outlive a change to the rules?** They don't. A save is refused unless playing its
-  moves again gives just the same farm and notes, so even rewording the notes retires old saves.
+- **How much should `undo` take back of a `tend` that was saved before there was `undo`?** Those
+  saves record each day of tending, and not which line it came from, so `tend 5` looks just like
+  `tend 2` and `tend 3`. Here such days go back one at a time, so that `undo` never takes more than
+  the line did. Their other lines, and all that's typed after loading, go back whole.
 
 ## Rules that must always hold
 1. A worm grows only by the leaves that it eats itself, and gets through a molt only by the warmth
@@ -28,6 +27,8 @@
 13. If the program is killed at any moment, each save is whole, either as it was or as it was to be.
 14. No save is replaced or removed except by `over`, by `forget`, or by its own game moving on.
 15. The game touches no file outside `silkworm-saves`.
+16. After `undo`, the worms, trees, leaves, money, ledger and notes are just as they were before that
+    line, and play goes on as if I'd never typed it.
 
 ## Other rules
 The game's own `guide` gives the numbers for worms, warmth, picking, trees and prices.
@@ -75,9 +76,16 @@ The game's own `guide` gives the numbers for worms, warmth, picking, trees and p
   rent for that year.
 - The game ends with exit code 0 on a win, a loss, `quit` or the end of input.
 - A line that's accepted but leaves everything as it was, such as `keep 50` in a new game, isn't a
-  change, and writes nothing.
+  change, and writes nothing. `feed TRAY` with an empty basket is one, since the request is kept.
+- `undo` follows the game in hand. After `load` it takes back that save's lines, as far as its first
+  morning, and never brings back the game that was replaced.
+- A game that's taken back to its first morning keeps its name and its save.
 - A game only saves over the file that it last wrote or loaded. If something else has that name by
   then, the game takes a new `game-N` and says so. If the name is free, it takes it back.
+- Of two runs of one `game-N`, the first to change keeps the name. If it takes all of its changes
+  back, it's as if it had made none, and the next to change keeps the name.
+- A version that changes the rules of rearing or the daily notes may refuse older saves. Any other
+  has to load them.
 - You're told once that a game can't be saved, and again only if saving has worked in between.
 - `quit`, and `save` alone, look at the file before they say that the game is saved. A copy that
   you've loaded and not changed counts as saved under the copy's name.
