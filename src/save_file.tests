@@ -33,16 +33,24 @@ test "everything comes back, even in the middle of a day" {
   expect decode(encode(game)) == game
 }
 
-// If this fails, the players' saves have stopped loading. If that's meant, raise `rules_version`.
-test "a save from the first version still loads" {
+// The busy game, as the first version saved it.
+fn first_version_save() -> List<u8> {
   hex = "6361572584019dfcace9ecf7fe7826c1c168c265be0201c1c168c265be011820c1c168c265be011841c1c168"
     + "c1759a01c1c168c2c2e7c073101819c1c168c2c2e7c08c6f1818c1c168c1337a1828c05ed1c083ddc083ddc0"
     + "83ddc083ddc083ddc083ddc083ddc083ddc083ddc083ddc083ddc083ddc083ddc1c168c05366c083ddc083dd"
     + "c1c168c2b9171a40420f01c1c168c0ea84c05ed1c083ddc083ddc083ddc1c168c2facc00c0345bc1c168c236"
     + "0e00410ac1c168c26ec101c0fe7ec1c168c251ff0ac1adc80bc1c168c150b40bc1c168c2c2e7c08c6fe0c1c1"
     + "68c2b91719a00fe0c1c168c210cd0019102701031f332de5383f23aa5a"
-  file = codec.from_hex(hex) else panic("it's hex")
-  expect decode(file) == busy_game()
+  codec.from_hex(hex) else panic("it's hex")
+}
+
+// If this fails, the players' saves have stopped loading. If that's meant, raise `rules_version`.
+test "a save from the first version still loads" {
+  (loaded, game) = (decode(first_version_save()), busy_game())
+  expect loaded.farm == game.farm and loaded.diary == game.diary and not loaded.has_quit
+  expect loaded.steps == game.steps.flat_map(step => {
+    if step is :tend_for(days) { List.filled(days, Step.tend) } else { List.filled(1, step) }
+  })
 }
 
 test "a save that's cut at any length, or has any byte changed to any other, is damaged" {

@@ -9,8 +9,12 @@ import ./pages
 import ./plan
 import ./wording { Lines, paragraph }
 
-// One change to a game. `tend` is a single day of tending.
-pub type Step = act(Action) | next | tend
+// One line that changed a game.
+pub type Step =
+  | act(Action)
+  | next
+  | tend_for(Days)  // the days that passed, which may be fewer than were asked for
+  | tend            // one day, from an older save that didn't record where its lines began
 
 pub type Session {
   pub readonly farm: Farm,
@@ -30,6 +34,10 @@ pub fn Session.replay(seed: u64, steps: [Step]) -> Session? {
     match step {
       :act(action) => _ = actions.carry_out(edit game.farm, action) catch _ { return none }
       :next => _ = game.sleep()
+      :tend_for(days) => for _ in 0..days {
+        if game.is_over() { return none }
+        _ = game.tend_one_day()
+      }
       :tend => _ = game.tend_one_day()
     }
 
@@ -66,6 +74,9 @@ fn Session.obey(edit self, parsed: Command) -> Lines {
   // The farm and the notes never change without a step being recorded, which brings on a save.
   claim @steps.size > (old @steps).size or (@farm == old @farm and @diary == old @diary)
 
+  // A line that passes any days is one step, however many they are.
+  claim if parsed is :next | :tend(_) { succeeds and @steps.size == (old @steps).size + 1 }
+
   match parsed {
     :act(action) => {
       known = concerns(@farm)
@@ -79,7 +90,11 @@ fn Session.obey(edit self, parsed: Command) -> Lines {
       @steps.push(:next)
       @wake(1)
     }
-    :tend(days) => @wake(@tend(days))
+    :tend(days) => {
+      passed = @tend(days)
+      @steps.push(:tend_for(passed))
+      @wake(passed)
+    }
     :look => pages.morning(@farm)
     :trees => pages.trees(@farm)
     :plan => plan.page(@farm)
@@ -117,12 +132,11 @@ fn Session.tend_one_day(edit self) -> Night {
 fn Session.tend(edit self, days: Days) -> Days {
   require @farm.standing == :renting
 
-  claim succeeds and @steps.size > (old @steps).size
+  claim succeeds and @steps == old @steps
 
   for day in 1..=days {
     known = concerns(@farm)
     night = @tend_one_day()
-    @steps.push(:tend)
     if has_news(night) or @has_new_trouble(known) { return day }
   }
 

@@ -139,13 +139,21 @@ test "a line that leaves everything as it was isn't a step" {
   _ = game.say("look; hatch 0; cancel 1; keep 50; warm hall off; pick; pick 0; feed; split")
   expect game.steps == []
   _ = game.say("keep 40; keep 40; tend 2; next")
-  expect game.steps == [:act(:keep(40)), :tend, :tend, :next]
+  expect game.steps == [:act(:keep(40)), :tend_for(2), :next]
+}
+
+test "tending that stops early is recorded as the days that passed" {
+  var game = Session.new(3)
+  _ = game.say("hatch 1 4 may; tend 30")
+  expect game.steps.last() == :tend_for(3)
 }
 
 test "steps that break the rules, or go on to the end, can't be replayed" {
   expect Session.replay(3, [:act(:hatch(16, 1))]) is none
   expect Session.replay(3, List.filled(152, :next)) is not none
   expect Session.replay(3, List.filled(each(153, 154), :next)) is none
+  expect Session.replay(3, [:tend_for(150), :tend_for(2)]) is not none
+  expect Session.replay(3, [:tend_for(150), :tend_for(each(3, 4, 153))]) is none
 }
 
 test "the rain warning says what worms in a hot room will need" {
