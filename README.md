@@ -20,6 +20,10 @@ The seed chooses the weather, and is random if you leave it out. Type one comman
 hand, use `pick`, `feed` and `next`. When trays get crowded or out of step, `split`, `merge` and
 `sort` them. `help` lists every command, and `guide` explains worms, warmth and trees.
 
+`undo` takes back the last line that changed the game, however many days it took, and costs nothing.
+Type it again for the line before, as far as the first morning, even in a game that you've loaded.
+There's no redo, and a win or a loss ends the program at once.
+
 ## Saves
 Every game keeps itself, in the folder `silkworm-saves` under the one where you start it. Its first
 change names it `game-N`, and it's saved after each line that changes it, except the one that wins

@@ -78,6 +78,7 @@ pub fn explain(refusal: Refusal, farm: Farm) -> Text {
     :same_tray => "Name each tray only once."
     :no_empty_tray => "There's no empty tray to put them in."
     :nothing_to_sort(id) => "The worms in tray {letter(id)} are all in step."
+    :nothing_to_take_back => "There's nothing to take back."
   }
 }
 

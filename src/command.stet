@@ -29,6 +29,7 @@ pub type Command =
   | act(Action)
   | next
   | tend(Days)
+  | undo
   | look
   | trees
   | plan
@@ -62,6 +63,7 @@ pub table Verb | usage: Str                | summary: Str {
   give         | "give TRAY"               | "give a tray's worms to a neighbor, for nothing"
   next         | "next"                    | "end the day, with only the leaves that you've laid"
   tend         | "tend [DAYS]"             | "pick, feed and sleep for a week, or until news"
+  undo         | "undo"                    | "take back the last line that changed the game"
   look         | "look"                    | "this morning's page again"
   trees        | "trees"                   | "the grove, tree by tree"
   plan         | "plan"                    | "the leaves that your worms and eggs will need"
@@ -123,6 +125,7 @@ fn arguments(verb: Verb, words: [Str], today: Day) -> Command? {
     (:next, []) => :next
     (:tend, []) => :tend(7)
     (:tend, [count]) => :tend(days(count))
+    (:undo, []) => :undo
     (:look, []) => :look
     (:trees, []) => :trees
     (:plan, []) => :plan

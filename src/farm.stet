@@ -95,6 +95,7 @@ pub type Refusal =
   | same_tray
   | no_empty_tray
   | nothing_to_sort(TrayId)
+  | nothing_to_take_back
 
 pub fn Farm.weather(self, day: Day) -> Weather { weather_on(@seed, @year, day) }
 

@@ -3,7 +3,7 @@ import ./actions
 import ./command { Action, Command, Days }
 import ./concern { Concern, concerns }
 import ./diary
-import ./farm { Farm, Night }
+import ./farm { Farm, Night, Refusal }
 import ./manual
 import ./pages
 import ./plan
@@ -19,7 +19,7 @@ pub type Step =
 pub type Session {
   pub readonly farm: Farm,
   pub readonly diary: List<Lines> = [],  // an entry for each day that has passed
-  pub readonly steps: List<Step> = [],   // every change so far
+  pub readonly steps: List<Step> = [],   // every change that hasn't been taken back
   pub readonly has_quit: Bool = false,
 }
 
@@ -69,10 +69,10 @@ fn Session.obey(edit self, parsed: Command) -> Lines {
   claim if fails { identical(self, old self) }
 
   // Nor does reading a page change anything.
-  claim parsed is :act(_) | :next | :tend(_) | :quit or identical(self, old self)
+  claim parsed is :act(_) | :next | :tend(_) | :undo | :quit or identical(self, old self)
 
-  // The farm and the notes never change without a step being recorded, which brings on a save.
-  claim @steps.size > (old @steps).size or (@farm == old @farm and @diary == old @diary)
+  // The farm and the notes never change unless a step is added or removed, which brings on a save.
+  claim @steps.size != (old @steps).size or (@farm == old @farm and @diary == old @diary)
 
   // A line that passes any days is one step, however many they are.
   claim if parsed is :next | :tend(_) { succeeds and @steps.size == (old @steps).size + 1 }
@@ -95,6 +95,10 @@ fn Session.obey(edit self, parsed: Command) -> Lines {
       @steps.push(:tend_for(passed))
       @wake(passed)
     }
+    :undo => {
+      @undo()
+      paragraph("You think better of it.") + pages.morning(@farm)
+    }
     :look => pages.morning(@farm)
     :trees => pages.trees(@farm)
     :plan => plan.page(@farm)
@@ -107,6 +111,13 @@ fn Session.obey(edit self, parsed: Command) -> Lines {
       ["You bank the stoves and close the door."]
     }
   }
+}
+
+// This plays all but the last step again, so no earlier farm has to be kept, or saved.
+fn Session.undo(edit self) {
+  if @steps.is_empty() { fail Refusal.nothing_to_take_back }
+  self = Session.replay(@farm.seed, @steps[..@steps.size - 1])
+    else panic("these steps have been played before")
 }
 
 fn Session.sleep(edit self) -> Night {

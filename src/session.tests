@@ -285,3 +285,93 @@ test "worms that are fed at the first warning live, and their silk shows only wh
   expect calendar.date_text(game.farm.day) == "5 Jun"
   expect (game.farm.batches[0].cocoons(:fine), game.farm.batches[0].value()) == (1_000, 5_000)
 }
+
+test "undo is refused with nothing to take back, or with a word after it" {
+  var game = Session.new(3)
+  expect game.say("undo") == "There's nothing to take back."
+  expect game == Session.new(3)
+  game = hatched_game(1)
+  expect game.say(each("undo 2", "undo all", "undo undo")) == "Write it as: undo"
+  expect game == hatched_game(1)
+}
+
+test "help lists undo" {
+  var game = Session.new(3)
+  expect game.say("help").contains("\n  undo  ")
+}
+
+test "undo takes back every day of a line, with its notes" {
+  var game = hatched_game(1)
+  (page, notes) = (game.say("look"), game.say("notes"))
+  tended = game.say("tend 5")
+  expect tended.contains("== 7 May, year 1: 2,683 coppers ==")
+  expect game.say("UNDO") == "You think better of it.\n{page}"
+  expect page.contains("== 2 May, year 1: 2,800 coppers ==") and page.contains("107.9 kg in leaf")
+  expect game.farm.house.trays[0].worms.count(worm => worm.age == 0) == 1_000
+  expect game.say("notes") == notes
+  expect notes.starts_with(" 1 May") and notes.contains("batch 1 hatches") and game.diary.size == 1
+  expect game.say("tend 5") == tended
+}
+
+fn Session.headcounts(self) -> List<Int> { @farm.house.trays[..2].map(tray => tray.worms.size) }
+
+test "each undo takes back the line before" {
+  var game = hatched_game(1)
+  _ = game.say("tend 19; split; give b; undo")
+  expect game.headcounts() == [500, 500] and game.farm.batches[0].given_away == 0
+  page = game.say("undo")
+  expect game.headcounts() == [1_000, 0] and page.contains(" 200% ")
+  expect page.contains("== 21 May, year 1: 2,425 coppers ==") and page.contains("! Crowded: A.")
+  expect game.say("undo").contains("== 2 May")
+}
+
+test "undo puts back what was laid on a tray, and what it was owed" {
+  var game = hatched_game(1)
+  _ = game.say("pick 4g; feed a 10g; split a")
+  expect game.say("undo").contains(" 0 g in the basket, 6 g more needed")
+  expect game.headcounts() == [1_000, 0] and game.laid() == [4_000, 0]
+  morning = game.say("tend 1")
+  expect morning.contains("ate 10 g. Picked 10 g") and morning.contains("A 62%")
+}
+
+test "undo puts the leaves back on the trees, and gives back the day's picking" {
+  var game = Session.new(3)
+  _ = game.say("keep 0; pick 20kg")
+  expect game.say("undo").contains("104.0 kg in leaf, 104.0 kg to spare keeping 0%")
+  expect game.say("pick 20kg") == "You pick 20.0 kg. The basket holds 20.0 kg."
+}
+
+test "undo takes back a winter, and its rent" {
+  var game = Session.new(3)
+  _ = game.say("hatch 2; warm nursery 25; warm hall 25;" + "tend; split;".repeat(7))
+  before = copy game
+  expect game.say("tend 153").contains("== 1 May, year 2")
+  _ = game.say("undo")
+  expect game == before
+}
+
+type Turn = play(Move) | undo
+
+// The model keeps a whole copy of the game from before each change.
+test "undo brings back the game from before each line that changed it" (
+  seed: u64,
+  turns: List<Turn>,
+) {
+  set_time_limit(120s)
+  opening: List<Turn> = [:play(:hatch(1)), :play(:hatch(1)), :play(:tend(1))]
+  var game = Session.new(seed), earlier = List<Session>()
+  for turn in opening + turns {
+    before = copy game
+    if turn is :play(move) {
+      _ = game.obey(move.command(game.farm.day)) catch _ { [] }
+      if game.is_over() { return }
+      if game.farm != before.farm { earlier.push(before) }
+    } else if earlier.pop() is some(expected) {
+      expect game.respond("undo")[1..] == pages.morning(expected.farm)
+      expect game == expected and game.farm.to_bytes() == expected.farm.to_bytes()
+    } else {
+      expect game.say("undo") == "There's nothing to take back."
+      expect game == before
+    }
+  }
+}

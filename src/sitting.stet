@@ -60,7 +60,7 @@ pub fn Sitting.respond(edit self, line: Str) -> Lines {
   // end it.
   claim never uses files except [files.read, Sitting.run, Sitting.keep_game]
   claim before Sitting.keep_game(now) {
-    now.game.steps.size > (old @game).steps.size and not now.game.is_over()
+    now.game.steps.size != (old @game).steps.size and not now.game.is_over()
   }
 
   if command.parse_errand(line) is some(errand) {
