@@ -275,6 +275,7 @@ const lines_to_try: List<Text> = [
   "hatch 1", "hatch 2 20 may", "cancel 2", "warm nursery 28", "warm nursery off", "warm hall 20",
   "keep 100", "keep 35", "pick", "pick 9g", "pick 20kg from 8", "feed", "feed a", "feed b 5g",
   "split", "split a", "merge b a", "sort a", "give b", "next", "tend", "tend 2", "plan", "notes 30",
+  "undo", "undo; undo; undo",
 ]
 
 test "a loaded game answers every later line as if it had never stopped" (
@@ -303,6 +304,7 @@ test "a kill, a power cut or a failing disk leaves each save as it was or as it 
     before = files()
     (options, line) = each(
       ("--load game-1", "tend 1"),
+      ("--load game-1", "undo"),
       ("--load game-1", "save noon over"),
       ("--load game-1", "save dusk"),
       ("--load game-1", "forget noon"),
@@ -374,5 +376,97 @@ test "a game that was forgotten elsewhere takes its name back only if it's free"
     other = read_file_bytes(path_of("game-1"))
     expect say(run, "keep 42; save").contains("saved as game-2.")
     expect read_file_bytes(path_of("game-1")) == other
+  })
+}
+
+test "an undo that's refused writes nothing" with scenarios {
+  with_game(() => {
+    expect play("--seed 3", "undo").ends_with("\nThere's nothing to take back.\n")
+    expect files().is_empty() and not has_folder()
+  })
+}
+
+test "undo passes over lines that changed nothing, and leaves copies alone" with scenarios {
+  with_game(() => {
+    run = start_command("--seed 3")
+    _ = say(run, "hatch 1; look; keep 50; hatch 99; xyzzy; save one")
+    expect say(run, "undo").starts_with("You think better of it.\n\n== 1 May, year 1: 3,000")
+    expect say(run, "ledger").starts_with("The ledger is blank.")
+    expect say(run, "undo") == "There's nothing to take back.\n"
+    expect say(run, "saves").lines()[1..]
+      == ["  game-1  1 May     1  3,000     3", "  one     1 May     1  2,800     3"]
+    expect say(run, "save").contains("saved as game-1.")
+  })
+}
+
+test "a sale can be taken back and made again, and the game keeps itself" with scenarios {
+  with_game(() => {
+    run = start_command("--seed 3")
+    _ = say(run, "{start}; tend 19; split; tend 8")
+    before = files()
+    sale = say(run, "tend")
+    expect sale.contains("== 2 Jun, year 1: 7,230 coppers ==")
+    expect say(run, "undo").contains("== 29 May, year 1: 2,305 coppers ==")
+    expect say(run, "ledger").contains("(rearing)")
+    expect say(run, "saves").lines()[1..] == ["  game-1  29 May     1  2,305     3"]
+    expect files() == before
+    expect say(run, "tend") == sale
+  })
+}
+
+test "after a load, undo takes back that save's lines, each of them whole" with scenarios {
+  with_game(() => {
+    _ = play("--seed 3", "{start}; tend 2; tend 3; save week")
+    kept = read_file_bytes(path_of("week"))
+    expect play("--load game-1", "undo").contains("== 4 May")
+    expect play("--load game-1", "undo").contains("== 2 May")
+
+    run = start_command("--seed 9")
+    _ = say(run, "keep 40; load week")
+    expect say(run, "undo").contains("== 4 May")
+    expect say(run, "save").contains("saved as game-3.")
+    expect read_file_bytes(path_of("week")) == kept
+  })
+}
+
+test "the end of a game can't be taken back" with scenarios {
+  with_game(() => {
+    printed = play("--seed 3", "tend 152; next; undo")
+    expect printed.contains("He turns you out.") and not printed.contains("You think better")
+  })
+}
+
+test "an undo that can't be saved is an unsaved change, even to the first morning" with scenarios {
+  with_game(() => {
+    run = start_command("--seed 3")
+    _ = say(run, "hatch 1")
+    set_disk_fault(:full)
+    reply = say(run, "undo")
+    expect reply.contains("3,000 coppers") and reply.count("can't be saved") == 1
+    expect say(run, "load game-1").ends_with("To drop them: load game-1 over\n")
+    expect say(run, "save") == "This game isn't saved.\n"
+  })
+}
+
+test "an undo in the second of two runs leaves the first one's save alone" with scenarios {
+  with_game(() => {
+    _ = play("--seed 3", start)
+    (first, second) = (start_command("--load game-1"), start_command("--load game-1"))
+    _ = say(first, "tend 5")
+    expect say(second, "undo").contains("so this game is now game-2.")
+    expect play("--load game-1", "").contains("== 7 May")
+    expect play("--load game-2", "").contains("== 1 May")
+  })
+}
+
+test "a run that has taken back its changes leaves the name to the next to change" with scenarios {
+  with_game(() => {
+    _ = play("--seed 3", "keep 40; undo")
+    (first, second) = (start_command("--load game-1"), start_command("--load game-1"))
+    _ = say(first, "tend 5; undo")
+    expect say(second, "keep 41; save").contains("saved as game-1.")
+    expect say(first, "save") == "This game isn't saved.\n"
+    expect say(first, "keep 42").contains("so this game is now game-2.")
+    expect play("--load game-1", "").contains("keeping 41%")
   })
 }

@@ -53,6 +53,23 @@ test "a save from the first version still loads" {
   })
 }
 
+test "a save from the first version goes back a day at a time, and its later lines whole" {
+  var game = decode(first_version_save())
+  for _ in 0..3 { _ = game.respond("tend 3") }
+  expect game.steps.last() == :tend_for(3)
+  game = decode(encode(game))
+  for _ in 0..3 { _ = game.respond("undo") }
+  expect encode(game) == first_version_save()
+
+  while game.steps.last() is some(step) {
+    expected_day = if step is :act(_) { game.farm.day } else { game.farm.day - 1 }
+    _ = game.respond("undo")
+    expect game.farm.day == expected_day
+  }
+
+  expect game == Session.new(3)
+}
+
 test "a save that's cut at any length, or has any byte changed to any other, is damaged" {
   file = encode(played(3, "hatch 1; warm nursery 25; next"))
   for at in 0..file.size {

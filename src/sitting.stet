@@ -190,13 +190,9 @@ fn Sitting.whereabouts(self) -> Lines {
     return paragraph("This game is saved as {name}. To resume it, start with --load {name}")
   }
 
-  [
-    if @game.steps.is_empty() {
-      "This game isn't saved, as it hasn't begun."
-    } else {
-      "This game isn't saved."
-    },
-  ]
+  // A game that was taken back to its first morning has no steps, but that's not why it's unsaved.
+  has_begun = not @game.steps.is_empty() or @is_unsaved or @own_save() is not none
+  [if has_begun { "This game isn't saved." } else { "This game isn't saved, as it hasn't begun." }]
 }
 
 fn is_intact(save: Save) -> Bool {
