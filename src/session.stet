@@ -1,4 +1,6 @@
 // One game, as a conversation: a line goes in, and lines come out.
+part history
+
 import ./actions
 import ./command { Action, Command, Days }
 import ./concern { Concern, concerns }
@@ -22,30 +24,58 @@ pub type Session {
   pub readonly steps: List<Step> = [],   // every change that hasn't been taken back
   pub readonly has_quit: Bool = false,
 }
+  // The seed and the steps decide all of the farm and the notes.
+  claim is_at(played(@farm.seed, @steps), @farm, @diary)
 
 pub fn Session.new(seed: u64) -> Session { Session { farm: Farm.new(seed) } }
 
 // Plays a game again from its first morning. Returns none if a step is refused, or ends the game.
 pub fn Session.replay(seed: u64, steps: [Step]) -> Session? {
   claim if result is some(game) { not game.is_over() }
+  claim if result is some(game) { game.farm.seed == seed and game.steps == steps }
+  claim (result is not none) == is_going(played(seed, steps))
 
-  var game = Session.new(seed)
-  for step in steps {
-    match step {
-      :act(action) => _ = actions.carry_out(edit game.farm, action) catch _ { return none }
-      :next => _ = game.sleep()
-      :tend_for(days) => for _ in 0..days {
-        if game.is_over() { return none }
-        _ = game.tend_one_day()
-      }
-      :tend => _ = game.tend_one_day()
-    }
+  var farm = Farm.new(seed), notes = List<Lines>()
+  for at, step in steps {
+    invariant is_at(played(seed, steps[..at]), farm, notes)
+    invariant farm.seed == seed and farm.standing == :renting
 
-    if game.is_over() { return none }
+    proof was_going(seed, steps, at + 1)
+    if not replay_step(edit farm, edit notes, step) or farm.standing != :renting { return none }
   }
 
-  game.steps = copy steps
-  game
+  Session { farm, diary: notes, steps }
+}
+
+// Returns false if the step is refused, or the game ends before it does.
+fn replay_step(edit farm: Farm, edit notes: List<Lines>, step: Step) -> Bool {
+  require farm.standing == :renting
+
+  claim farm.seed == (old farm).seed
+  claim if result {
+    is_at(after_step(Position { farm: old farm, notes: old notes }, step), farm, notes)
+  } else {
+    after_step(Position { farm: old farm, notes: old notes }, step) is none
+  }
+
+  spec start = Position { farm, notes }
+  match step {
+    :act(action) => _ = actions.carry_out(edit farm, action) catch _ { return false }
+    :next => _ = sleep(edit farm, edit notes)
+    :tend_for(days) => for day in 0..days {
+      invariant is_at(after_tending(start, day), farm, notes)
+
+      if farm.standing != :renting {
+        proof stays_over(start, day, days)
+        return false
+      }
+
+      _ = tend_one_day(edit farm, edit notes)
+    }
+    :tend => _ = tend_one_day(edit farm, edit notes)
+  }
+
+  true
 }
 
 pub fn Session.is_over(self) -> Bool { @has_quit or @farm.standing != :renting }
@@ -82,16 +112,18 @@ fn Session.obey(edit self, parsed: Command) -> Lines {
       known = concerns(@farm)
       before = copy @farm
       reply = actions.perform(edit @farm, action)
-      if @farm != before { @steps.push(:act(action)) }
-      if @has_new_trouble(known) { reply + concern.warnings(@farm) } else { reply }
+
+      // `==` overlooks a Map's order, and a line that isn't recorded mustn't change even that.
+      if @farm != before { @steps.push(:act(action)) } else { @farm = before }
+      if has_new_trouble(@farm, known) { reply + concern.warnings(@farm) } else { reply }
     }
     :next => {
-      _ = @sleep()
+      _ = sleep(edit @farm, edit @diary)
       @steps.push(:next)
       @wake(1)
     }
     :tend(days) => {
-      passed = @tend(days)
+      passed = tend(edit @farm, edit @diary, days)
       @steps.push(:tend_for(passed))
       @wake(passed)
     }
@@ -115,48 +147,54 @@ fn Session.obey(edit self, parsed: Command) -> Lines {
 
 // This plays all but the last step again, so no earlier farm has to be kept, or saved.
 fn Session.undo(edit self) {
+  claim fails == (old @steps).is_empty()
+
   if @steps.is_empty() { fail Refusal.nothing_to_take_back }
   self = Session.replay(@farm.seed, @steps[..@steps.size - 1])
     else panic("these steps have been played before")
 }
 
-fn Session.sleep(edit self) -> Night {
-  require @farm.standing == :renting
+fn sleep(edit farm: Farm, edit notes: List<Lines>) -> Night {
+  require farm.standing == :renting
 
-  claim @farm.standing == :renting or not result.events.is_empty()
+  claim farm.standing == :renting or not result.events.is_empty()
 
-  evening = copy @farm
-  night = @farm.pass_night()
-  @diary.push(diary.entry(evening, night, @farm))
+  evening = copy farm
+  night = farm.pass_night()
+  notes.push(diary.entry(evening, night, farm))
   night
 }
 
-fn Session.tend_one_day(edit self) -> Night {
-  require @farm.standing == :renting
+fn tend_one_day(edit farm: Farm, edit notes: List<Lines>) -> Night {
+  require farm.standing == :renting
 
-  @farm.pick_and_feed()
-  @sleep()
+  farm.pick_and_feed()
+  sleep(edit farm, edit notes)
 }
 
 // Does the daily round until there's news, or a trouble that the player hasn't seen. Returns how
 // many days that was.
-fn Session.tend(edit self, days: Days) -> Days {
-  require @farm.standing == :renting
+fn tend(edit farm: Farm, edit notes: List<Lines>, days: Days) -> Days {
+  require farm.standing == :renting
 
-  claim succeeds and @steps == old @steps
+  claim succeeds and farm.seed == (old farm).seed
+  claim is_at(after_tending(Position { farm: old farm, notes: old notes }, result), farm, notes)
 
+  spec start = Position { farm, notes }
   for day in 1..=days {
-    known = concerns(@farm)
-    night = @tend_one_day()
-    if has_news(night) or @has_new_trouble(known) { return day }
+    invariant is_at(after_tending(start, day - 1), farm, notes)
+
+    known = concerns(farm)
+    night = tend_one_day(edit farm, edit notes)
+    if has_news(night) or has_new_trouble(farm, known) { return day }
   }
 
   days
 }
 
 // Each trouble is shown as soon as it begins, by night or by day, so those from before are known.
-fn Session.has_new_trouble(self, known: [Concern]) -> Bool {
-  concerns(@farm).any(trouble => not known.has(trouble))
+fn has_new_trouble(farm: Farm, known: [Concern]) -> Bool {
+  concerns(farm).any(trouble => not known.has(trouble))
 }
 
 fn has_news(night: Night) -> Bool {
