@@ -22,7 +22,9 @@ hand, use `pick`, `feed` and `next`. When trays get crowded or out of step, `spl
 
 `undo` takes back the last line that changed the game, however many days it took, and costs nothing.
 Type it again for the line before, as far as the first morning, even in a game that you've loaded.
-There's no redo, and a win or a loss ends the program at once.
+There's no redo, and a win or a loss ends the program at once. It plays the earlier lines again, so
+it takes as long as a load. In a save from before there was `undo`, tending goes back a day at a
+time.
 
 ## Saves
 Every game keeps itself, in the folder `silkworm-saves` under the one where you start it. Its first
@@ -79,9 +81,14 @@ one to find out, which takes about a second for thirty three-year games.
   grove as the winter leaves it, and the purse after the last sale.
 - **Refusals.** A line that's blank, mistaken or refused changes nothing, and nor does reading a
   page.
-- **Saves.** A line of play writes only to keep the game, and never if it made no move or ended the
-  game. Of the commands about saves, only `save NAME over` replaces a file, only `forget` removes
-  one, and only a `load` that succeeds changes the game in hand. No copy's name begins with `game-`.
+- **Undo.** After a command that changes the farm or the notes and doesn't end the game, `undo`
+  succeeds, and brings back exactly the game from before it: the farm, the notes and the moves that
+  are left to take back. A command that changes neither leaves nothing to take back. `undo` is
+  refused just when no move is left.
+- **Saves.** A line of play writes only to keep the game, only if it made a move or took one back,
+  and never if it ended the game. Of the commands about saves, only `save NAME over` replaces a
+  file, only `forget` removes one, and only a `load` that succeeds changes the game in hand. No
+  copy's name begins with `game-`.
 - **Crashes.** No line of play can make the game hang, and no line or save can make it panic, with
   two exceptions, which are in src/bounds.stet. It panics if you earn over a billion coppers, or if a
   worm's age, hunger or strain passes 2^56. This supposes that memory doesn't run out, that output
@@ -105,8 +112,9 @@ The proofs follow these wherever they lead, and don't say that they're right.
 - That a split moves any worms and leaves the trays equally full, that a sort is allowed and moves
   the right worms, and which empty trays are chosen.
 - That a line is read as the command that it means, and that the command is carried out.
-- That every change is saved, that a loaded game goes on just as it would have, and that a kill, a
-  power cut or a failing disk leaves each save whole.
+- That every change is saved, even an `undo`, that a loaded game goes on and goes back just as it
+  would have, that older saves load, and that a kill, a power cut or a failing disk leaves each save
+  whole.
 - That games get different names and never overwrite each other, that `load` and `forget` know when
   to refuse, and that saving and loading finish.
 - When `tend` stops, the warnings, the plan, and all that's printed.
