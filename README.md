@@ -52,47 +52,54 @@ if that doesn't give the same farm and notes, as may happen in another version. 
 one to find out, which takes about a second for thirty three-year games.
 
 ## What's proved
+An *action* is a command that works on the farm without ending the day, such as `pick` or `split`.
+*Play* is every command but `save`, `load`, `saves` and `forget`.
+
 - **Worms.** In a night, each worm that stays is the same worm, a day older and grown by exactly its
   own meal, at the temperature of its own room. Only new hatchlings join them. An eating worm that
-  gets nothing doesn't grow, none advances at 13° or less, and cold and heat always leave their
-  mark. A molt can't be skipped, and it or a cocoon is finished just when the worm has had the
-  warmth for it.
+  gets nothing doesn't grow, and no worm advances at 13° or less. A day below 18° or above 28°
+  always adds to a worm's strain. A molt can't be skipped, and a molt or a cocoon is finished just
+  when the worm has had the warmth for it.
 - **Meals.** A molting worm eats nothing, and a tray's worms never eat more than was laid on it.
   No eating worm lives through five days running on a bare tray at 25° or more.
 - **Feeding.** `feed` and `tend` take no leaf off a tray that was fed by name, and add none beyond
-  the weight that was named. Every tray gets at least its ration or its named weight from `feed` if
-  no more is needed, and from `tend` if what's needed can be picked.
+  the weight that was named. `feed` gives every tray at least its ration or its named weight, if
+  "more needed" is 0. So does `tend`, if `keep` and the day's limit let you pick what's needed.
 - **Rearranging.** No action but `give` changes the house's worms, in number, age or anything else.
   A tray that has worms can be merged into any other, and they all go there. It can be split onto
-  any empty ones, and the rest are left alone.
+  any empty ones, and the other trays are left alone.
 - **Leaves.** Every action adds to the house just what the grove loses, and does nothing else to a
   tree. Picking from a named tree touches no other. Overnight, what's left on the trays is
   lost, and a quarter of the basket wilts.
 - **Trees.** Each night, each tree grows for one day of that month, and after 30 September it stands
-  one winter. A living tree with half its crown loses no leaves to a day, and no roots to a day or a
-  winter. Leaving more on a tree never gives it fewer leaves or weaker roots later.
+  one winter. A living tree with at least half its crown loses no leaves overnight in the season,
+  and no roots to a night or a winter. Leaving more on a tree never gives it fewer leaves or weaker
+  roots after either.
 - **Batches.** A batch's count of living worms always matches the trays, and with its dead, given
   away and graded it adds up to the eggs that hatched. Each death and cocoon is recorded once, under
   its own batch and grade. A batch is sold on the night that its last worm goes, and not before.
 - **Money.** The purse is always the first 3,000 coppers, plus sales at 5, 3 and 1 by grade, less
-  eggs, charcoal, each year's rent and the house. It never goes below zero. An order for eggs is
-  refused just when it's for today or earlier, or you can't pay.
+  eggs, charcoal, each year's rent and the house. It never goes below zero. You can order eggs for
+  any later day of the season if you can pay, and never otherwise.
 - **The season's end.** No worm or picked leaf is kept over the winter. The landlord judges the
   grove as the winter leaves it, and the purse after the last sale.
-- **Refusals.** A line that's blank, mistaken or refused changes nothing, and nor does reading a
-  page.
-- **Undo.** After a command that changes the farm or the notes and doesn't end the game, `undo`
-  succeeds, and brings back exactly the game from before it: the farm, the notes and the moves that
-  are left to take back. A command that changes neither leaves nothing to take back. `undo` is
-  refused just when no move is left.
-- **Saves.** A line of play writes only to keep the game, only if it made a move or took one back,
-  and never if it ended the game. Of the commands about saves, only `save NAME over` replaces a
-  file, only `forget` removes one, and only a `load` that succeeds changes the game in hand. No
-  copy's name begins with `game-`.
-- **Crashes.** No line of play can make the game hang, and no line or save can make it panic, with
-  two exceptions, which are in src/bounds.stet. It panics if you earn over a billion coppers, or if a
-  worm's age, hunger or strain passes 2^56. This supposes that memory doesn't run out, that output
-  can be written, and that some unproved library code works as its authors say.
+- **Refusals.** A line that's blank, mistaken or refused changes nothing in the game, and nor does
+  reading a page.
+- **Undo.** After an action, `next` or `tend` that changes the farm or the notes and doesn't end the
+  game, `undo` succeeds, and brings back exactly the game from before it: the farm, the notes and
+  the moves that are left to take back. Play that changes neither adds nothing to take back. `undo`
+  is refused just when no move is left. It doesn't take back a `load`, or any other command about
+  saves.
+- **Saves.** Play only sets off a save if it made a move or took one back, and never if it ended the
+  game. It writes nothing else. Of the commands about saves, only `save NAME over` replaces a file,
+  only `forget` removes one, and only a `load` that succeeds changes the game in hand. `save` makes
+  no copy if you give it a name that begins with `game-`. Which file is written or removed, and what
+  goes in it, is only tested.
+- **Crashes.** No line of play can make the game hang, apart from saving it: saving and loading are
+  only tested to finish. No line or save can make it panic, unless you earn over a billion coppers,
+  or a worm's age, hunger or strain passes 2^56 (see src/bounds.stet). This supposes that memory
+  doesn't run out, that output can be written, and that some unproved library code works as its
+  authors say.
 
 ## What's checked as it runs
 - Each load compares a checksum of the file, and then a hash of the farm and notes that come back.
@@ -115,7 +122,8 @@ The proofs follow these wherever they lead, and don't say that they're right.
 - That every change is saved, even an `undo`, that a loaded game goes on and goes back just as it
   would have, that older saves load, and that a kill, a power cut or a failing disk leaves each save
   whole.
-- That games get different names and never overwrite each other, that `load` and `forget` know when
-  to refuse, and that saving and loading finish.
+- That playing on never changes a copy, that games get different names and never overwrite each
+  other, and that `load` and `forget` know when to refuse. REVIEWS.md has a case where `load`
+  doesn't, and drops a game that isn't saved.
 - When `tend` stops, the warnings, the plan, and all that's printed.
 - The balance: scripted keepers show that care wins, stripping the trees loses and sorting pays.
