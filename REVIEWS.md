@@ -53,3 +53,64 @@ Each case begins in an empty folder, with `--seed 3` unless it says otherwise. S
 - A save that's emptied, cut short or hard-linked during play, and its folder removed or linked.
 - Odd weights, dates and names, and the game piped into itself.
 - 100,000 worms, where no line that was tried took over 0.2 s, including `undo` and `load`.
+
+## 8 January 2027, a second review, at fe13606
+The code is the same, so the three bugs above are still open. Each case begins in an empty folder,
+with `--seed 3`, and START is as above. All four of these bugs are small.
+
+### Bugs, worst first
+1. **`split` can leave a tray crowded, though the worms would fit.**
+   - Input: START, `tend 18`, `pick`, `feed a 631.55g`, `next`. A has 999 molting worms and one
+     that's still eating, and is 200% full. Then `split`, and `tend` until the sale. That weight is
+     just a short way to get one straggler: 3 of 300 random games came to the same split.
+   - Right: 500 worms in each tray, and neither over 100%. NOTES.md says that it leaves the trays
+     "equally full, as nearly as whole worms allow". `sort a`, `split b c`, `merge c a` in its place
+     gets there, and the batch sells for 4,880.
+   - Seen: A has 501 worms and is 101% full, and B has 499. The reply has no warning, and `tend`
+     doesn't stop for it, though later pages say "Crowded: A". The batch sells for 4,522.
+2. **`tend` can drain the trees' roots night after night, with no warning.**
+   - Input: `hatch 4`, `warm nursery 25`, `warm hall 25`, `keep 34`, `next`, `tend 8`, `split`,
+     `tend`, `split`, `tend`, `split`, and `tend` three times. It's 28 May. Then `tend` three more
+     times, and `trees`.
+   - Right: it warns of "Trees living off their roots", as it does if you type `pick` on 28 May,
+     which takes the same leaves. `guide` says that a tree spends its roots below 35%.
+   - Seen: it picks every tree down to 34% on five days running, and health falls from 92% to 91%.
+     They're back at 35% each morning, so that warning never comes, and `trees` says "holding on".
+     The loss is slow, but in one random game it killed all eight trees, whose roots were already
+     at 1%, on a day whose page had no warning.
+3. **`split` says that it filled a tray that it left empty.**
+   - Input: bug 1's lines as far as `next`, and then `sort a`, which leaves one worm in A. `split a`.
+   - Right: it's refused, or says that there's only one worm.
+   - Seen: "You spread tray A over A C.", above a table that has no C.
+4. **`save NAME over` can say "No copy was made" after it has replaced the copy.** It takes a failing
+   disk.
+   - Input: START, `save one`, `tend 1`, `save one over`, `saves`, with the program run under
+     `strace -f -e inject=fsync:error=EIO:when=18`, which fails the last sync of that copy.
+   - Right: `one` is still at 2 May, or the reply says that it may have been replaced.
+   - Seen: "No copy was made", and `saves` lists `one` at 3 May. When the same fault hits the game's
+     own save, the next change says "Something else has changed game-1", though nothing else has.
+
+### For the owner to decide
+- **Should `tend` stop when a known shortage gets much worse?** In bug 2 on 28 May, the warning is of
+  16.7 kg to spare for 18.0 kg needed, and the worms get 99%. `tend` goes on through 29 May, when
+  they get 20%, and stops only once they're starving. NOTES.md stops it just for a new warning.
+- **"The roots can bear: keep 35" is poor advice in late September.** `hatch 5 31 aug`,
+  `warm nursery 25`, `warm hall 25`, `tend 153` twice, `split`, `tend`, `split`, `tend`, `split`, and
+  `tend` five times gets it on 26 September. Follow it, and the landlord puts the grove at 94%, where
+  it would have been 100%. `guide` tells of winter's toll, but no warning does, and six points could
+  cost a keeper the house.
+- **The heat warning never mentions the stove.** START, `warm nursery 32` gets "The cellar is the
+  coolest room", when the cure is to turn the stove down. START, `merge a cellar`, `warm cellar 30`
+  gets "The cellar is too hot for worms. The cellar is the coolest room."
+
+### Tried, with nothing else found
+- 300 random games of up to four years, some 190,000 lines, of which 157 were won and 57 lost. The
+  pages were checked against each other: trays against the ledger, the purse against stoves and
+  sales, splits, sorts, and whether hunger, smothering and deaths were warned of.
+- A failure or a kill at each sync and rename of a short game, and a disk that takes no bytes. Every
+  save that was there afterward loaded.
+- 20,000 altered saves with good checksums. None crashed it or was slow.
+- A game of 40 years and 7,000 lines, whose `undo` and `load` each took under 4 s.
+- 3,000 saves and loads with only 64 open files allowed, 200,000 other files in the folder, and a
+  file name that isn't UTF-8.
+- Ctrl-C and Ctrl-D at a terminal, Windows line endings, a closed input, and odd options.
