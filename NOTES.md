@@ -1,10 +1,7 @@
 # Notes
 
 ## Open questions
-- **How much should `undo` take back of a `tend` that was saved before there was `undo`?** Those
-  saves record each day of tending, and not which line it came from, so `tend 5` looks just like
-  `tend 2` and `tend 3`. Here such days go back one at a time, so that `undo` never takes more than
-  the line did. Their other lines, and all that's typed after loading, go back whole.
+None.
 
 ## Rules that must always hold
 1. A worm grows only by the leaves that it eats itself, and gets through a molt only by the warmth
