@@ -47,10 +47,14 @@ fn play(options: Str, lines: Str) -> Text {
 }
 
 // Types the lines into a run that stays open, and returns what it prints for them.
-fn say(run: HostProcess, lines: Str) -> Text {
+fn say(run: HostProcess, lines: Str) -> Text { reply_to(run, () => run.type_text(typed(lines))) }
+
+fn end_input(run: HostProcess) -> Text { reply_to(run, () => run.close_input()) }
+
+fn reply_to(run: HostProcess, prompt: fn()) -> Text {
   scenarios.wait(1s)
   before = run.stdout().size
-  run.type_text(typed(lines))
+  prompt()
   scenarios.wait(1s)
   copy run.stdout()[before..]
 }
@@ -468,5 +472,95 @@ test "a run that has taken back its changes leaves the name to the next to chang
     expect say(first, "save") == "This game isn't saved.\n"
     expect say(first, "keep 42").contains("so this game is now game-2.")
     expect play("--load game-1", "").contains("keeping 41%")
+  })
+}
+
+// It's then 2 June, with 7,230 coppers, and the copy called one is at 2 May.
+fn month_of_play() -> HostProcess {
+  run = start_command("--seed 3")
+  expect say(run, "{start}; save one; tend 19; split; tend 8; tend")
+    .contains("== 2 Jun, year 1: 7,230 coppers ==")
+  run
+}
+
+fn listed_saves() -> List<Text> { play("", "saves").lines().map(line => "{line.trim()}") }
+
+const refusal_to_load = "This game has changes that weren't saved. To drop them: load one over\n"
+
+test "a game whose save was forgotten isn't dropped by load, and save keeps it" with scenarios {
+  with_game(() => {
+    run = month_of_play()
+    _ = play("", "forget game-1")
+    expect say(run, "load one") == refusal_to_load
+    expect say(run, "look").contains("== 2 Jun")
+    expect say(run, "save")
+      == "This game is saved as game-1. To resume it, start with --load game-1\n"
+    expect listed_saves().has("game-1  2 Jun     1  7,230     3")
+    expect say(run, "load one").contains("== 2 May")
+  })
+}
+
+test "a game whose save was changed is kept by quit, and by the end of input" with scenarios {
+  with_game(() => {
+    run = month_of_play()
+    _ = play("--load game-1", "undo; undo; undo; undo")
+    news = "Something else has changed game-1, so this game is now game-2.\n"
+    if each(true, false) {
+      expect say(run, "quit")
+        == "You bank the stoves and close the door.\n{news}"
+          + "This game is saved as game-2. To resume it, start with --load game-2\n"
+    } else {
+      expect end_input(run) == news
+    }
+
+    expect run.exit_code() == 0
+    expect listed_saves().last_items(3) == [
+      "game-1  2 May     1  2,800     3",
+      "game-2  2 Jun     1  7,230     3",
+      "one     2 May     1  2,800     3",
+    ]
+  })
+}
+
+test "a game whose save was changed is dropped by load with over" with scenarios {
+  with_game(() => {
+    run = month_of_play()
+    _ = play("--load game-1", "undo; undo; undo; undo")
+    expect say(run, "load one over").contains("== 2 May")
+    expect end_input(run) == "" and saved_names() == ["game-1", "one"]
+  })
+}
+
+test "a game that was loaded and not changed isn't kept, or missed" with scenarios {
+  with_game(() => {
+    run = start_command("--seed 3")
+    _ = say(run, "{start}; save one; load one; forget one")
+    expect say(run, "save") == "This game isn't saved.\n"
+    expect say(run, "load game-1").contains("== 2 May")
+    expect saved_names() == ["game-1"]
+  })
+}
+
+test "a game that can't be kept at the last says why once, and that it isn't saved" with scenarios {
+  with_game(() => {
+    run = start_command("--seed 3")
+    _ = say(run, start)
+    _ = play("", "forget game-1")
+    set_disk_fault(:full)
+    line = each(some("save"), some("quit"), none)
+    reply = if line is some(word) { say(run, word) } else { end_input(run) }
+    expect reply.count("can't be saved") == 1 and reply.ends_with("This game isn't saved.\n")
+    if line == "save" { expect end_input(run) == "This game isn't saved.\n" }
+    expect run.exit_code() == 0 and saved_names() == []
+  })
+}
+
+test "a game that's lost isn't kept, even if its save has gone" with scenarios {
+  with_game(() => {
+    run = start_command("--seed 3")
+    _ = say(run, "tend 152; save last")
+    _ = play("", "forget game-1")
+    expect say(run, "next").contains("He turns you out.")
+    expect run.exit_code() == 0 and saved_names() == ["last"]
   })
 }
