@@ -564,3 +564,90 @@ test "a game that's lost isn't kept, even if its save has gone" with scenarios {
     expect run.exit_code() == 0 and saved_names() == ["last"]
   })
 }
+
+type Mishap = forgotten | played_on | emptied | folder_in_its_place
+type Turn = change | change_on_full_disk | mishap(Mishap) | save | load | load_over
+
+fn game_names() -> List<Text> {
+  saved_names().filter(name => name.starts_with("game-") and not name.contains("/"))
+}
+
+fn Mishap.befall(self, name: Str) {
+  match self {
+    :forgotten => _ = play("", "forget {name}")
+    :played_on => _ = play("", "load {name}; next")
+    :emptied => write_file(path_of(name), "")
+    :folder_in_its_place => {
+      remove_file(path_of(name))
+      write_file("{path_of(name)}/inside", "")
+    }
+  }
+}
+
+// What a save of the game in hand would hold.
+fn snapshot(run: HostProcess) -> List<u8> {
+  _ = say(run, "save probe")
+  file = read_file_bytes(path_of("probe")) else panic("it was saved")
+  remove_file(path_of("probe"))
+  file
+}
+
+fn is_on_disk(game: [u8]) -> Bool {
+  game_names().any(name => read_file_bytes(path_of(name)) == game)
+}
+
+test "whatever becomes of its save, a game that has changed is only dropped by over" (
+  turns: List<Turn>,
+  is_quitting: Bool,
+) with scenarios {
+  set_time_limit(120s)
+  with_game(() => {
+    run = start_command("--seed 3")
+    _ = say(run, "keep 0; save one")
+    var has_changed = true, is_at_risk = false
+    for at, turn in turns {
+      game = snapshot(run)
+      change = "keep {at % 100 + 1}; keep 0"
+      match turn {
+        :change => {
+          _ = say(run, change)
+          (has_changed, is_at_risk) = (true, false)
+        }
+        :change_on_full_disk => {
+          set_disk_fault(:full)
+          _ = say(run, change)
+          set_disk_fault(:ok)
+          (has_changed, is_at_risk) = (true, true)
+        }
+        :mishap(mishap) => {
+          for name in game_names() { mishap.befall(name) }
+          is_at_risk = has_changed
+        }
+        :save => {
+          before = files()
+          expect say(run, "save").contains("This game is saved as")
+          expect if is_at_risk { is_on_disk(game) } else { files() == before }
+          is_at_risk = false
+        }
+        :load | :load_over => {
+          before = files()
+          reply = say(run, if turn == :load { "load one" } else { "load one over" })
+          expect files() == before
+          if turn == :load and is_at_risk {
+            expect reply == refusal_to_load and snapshot(run) == game
+          } else {
+            expect reply.starts_with("\n== 1 May")
+            expect turn == :load_over or not has_changed or is_on_disk(game)
+            (has_changed, is_at_risk) = (false, false)
+          }
+        }
+      }
+    }
+
+    (game, before) = (snapshot(run), files())
+    _ = if is_quitting { say(run, "quit") } else { end_input(run) }
+    expect run.exit_code() == 0
+    expect not has_changed or is_on_disk(game)
+    expect is_at_risk or files() == before
+  })
+}
