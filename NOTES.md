@@ -26,6 +26,8 @@ None.
 15. The game touches no file outside `silkworm-saves`.
 16. After `undo`, the worms, trees, leaves, money, ledger and notes are just as they were before that
     line, and play goes on as if I'd never typed it.
+17. While saves can be written, no play of mine is dropped unless I type `over`, `undo` or `forget`,
+    or the game is won or lost.
 
 ## Other rules
 The game's own `guide` gives the numbers for worms, warmth, picking, trees and prices.
@@ -85,7 +87,11 @@ The game's own `guide` gives the numbers for worms, warmth, picking, trees and p
   has to load them.
 - You're told once that a game can't be saved, and again only if saving has worked in between.
 - `quit`, and `save` alone, look at the file before they say that the game is saved. A copy that
-  you've loaded and not changed counts as saved under the copy's name.
+  you've loaded and not changed counts as saved under the copy's name. A game that you've loaded and
+  not changed is never written, and `load` never refuses to drop it.
+- When the input ends, or can't be read, a game that has to be kept gets just the messages that a
+  change would, and then "This game isn't saved." if that fails. A signal ends the program at once,
+  without looking at the save.
 - A save is the file NAME.save. Other files in the folder are ignored, and no link in it is
   followed.
 - So that no file can crash or hang the game, a save can have at most 4 MB, and its replay at most a

@@ -35,11 +35,15 @@ or loses. If it can't be saved you're told once, and it tries again at each chan
 
 That skips the welcome, and exits with 1 if it can't load. It can't be used with `--seed`.
 
+If you've changed the game since beginning or loading it, and its save is gone, changed or couldn't
+be written, then `load` needs `over`. `save`, `quit` and the end of input first keep such a game,
+just as a change would.
+
 | Command | What it does |
 |-|-|
 | `save`, `quit` | Tell you the game's name and how to resume it, or that it isn't saved. |
 | `save NAME [over]` | Keeps a copy that further play never changes. `over` replaces one of that name. |
-| `load NAME [over]` | Replaces the game in hand. `over` drops changes that couldn't be saved. |
+| `load NAME [over]` | Replaces the game in hand. `over` drops changes that aren't saved. |
 | `saves` | Lists each save's name, date, year, purse and seed, and marks any that can't be loaded. |
 | `forget NAME` | Deletes a save, unless the game in hand keeps itself under that name. |
 
@@ -123,7 +127,6 @@ The proofs follow these wherever they lead, and don't say that they're right.
   would have, that older saves load, and that a kill, a power cut or a failing disk leaves each save
   whole.
 - That playing on never changes a copy, that games get different names and never overwrite each
-  other, and that `load` and `forget` know when to refuse. REVIEWS.md has a case where `load`
-  doesn't, and drops a game that isn't saved.
+  other, and that `load` and `forget` know when to refuse.
 - When `tend` stops, the warnings, the plan, and all that's printed.
 - The balance: scripted keepers show that care wins, stripping the trees loses and sorting pays.

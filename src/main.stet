@@ -37,8 +37,16 @@ fn main() -> u8 {
 
   var input = io.stdin()
   while not current.game.is_over() {
-    typed = input.read_line() catch e { return io.report(1, "silkworms: {e}") }
-    bytes = typed else break
+    typed = input.read_line() catch e {
+      for line in current.end_input() { Console.print(line) }
+      return io.report(1, "silkworms: {e}")
+    }
+
+    bytes = typed else {
+      for line in current.end_input() { Console.print(line) }
+      return 0
+    }
+
     for line in current.respond(bytes.utf8_lossy()) { Console.print(line) }
   }
 

@@ -345,6 +345,15 @@ test "two runs of one game never overwrite each other" with scenarios {
   })
 }
 
+test "two runs that make the same change get different names" with scenarios {
+  with_game(() => {
+    _ = play("--seed 3", start)
+    (first, second) = (start_command("--load game-1"), start_command("--load game-1"))
+    expect say(first, "keep 40; save").contains("saved as game-1.")
+    expect say(second, "keep 40; save").contains("saved as game-2.")
+  })
+}
+
 test "when runs race for one name, every change that's accepted is kept" with scenarios {
   with_game(() => {
     _ = play("--seed 3", start)
@@ -469,8 +478,8 @@ test "a run that has taken back its changes leaves the name to the next to chang
     (first, second) = (start_command("--load game-1"), start_command("--load game-1"))
     _ = say(first, "tend 5; undo")
     expect say(second, "keep 41; save").contains("saved as game-1.")
-    expect say(first, "save") == "This game isn't saved.\n"
-    expect say(first, "keep 42").contains("so this game is now game-2.")
+    expect say(first, "save").contains("so this game is now game-2.")
+    expect say(first, "keep 42; save").contains("saved as game-2.")
     expect play("--load game-1", "").contains("keeping 41%")
   })
 }
@@ -552,6 +561,19 @@ test "a game that can't be kept at the last says why once, and that it isn't sav
     expect reply.count("can't be saved") == 1 and reply.ends_with("This game isn't saved.\n")
     if line == "save" { expect end_input(run) == "This game isn't saved.\n" }
     expect run.exit_code() == 0 and saved_names() == []
+  })
+}
+
+test "a game that's kept again after a failed sync doesn't take its own save for another's"
+    with scenarios {
+  with_game(() => {
+    run = start_command("--seed 3")
+    _ = say(run, start)
+    set_disk_fault(:error_after(each(0..3)), optional: true)
+    _ = say(run, "keep 40")
+    set_disk_fault(:ok)
+    expect say(run, "save").starts_with("This game is saved as game-1.")
+    expect saved_names() == ["game-1"] and play("--load game-1", "").contains("keeping 40%")
   })
 }
 

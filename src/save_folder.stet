@@ -31,10 +31,10 @@ pub fn read(name: SaveName) -> List<u8> {
 
 // Saves a game that has moved on from `own`, and returns the name that it now has. That's a new one
 // if it had none, or if another run has put something else there.
-pub fn keep_game(own: Save?, file: [u8]) -> SaveName {
+pub fn keep_game(own: Save?, file: [u8], is_retry: Bool) -> SaveName {
   folder = io.Folder.open_or_create(folder_path)
   if own is some(previous) {
-    if move_on(previous, file) { return previous.name }
+    if move_on(folder, previous, file, is_retry) { return previous.name }
   }
 
   var taken = names_in(folder)
@@ -47,10 +47,21 @@ pub fn keep_game(own: Save?, file: [u8]) -> SaveName {
 
 type Taken {}
 
-// Returns false, and leaves the file alone, if it's no longer what this game last saw there.
-fn move_on(previous: Save, file: [u8]) -> Bool {
+// Returns false, and leaves the file alone, if it's no longer what this game last saw there. A try
+// that failed at its last sync has replaced the file even so, and a retry may find its own work.
+fn move_on(folder: io.Folder, previous: Save, file: [u8], is_retry: Bool) -> Bool {
+  if folder.stat(file_name(previous.name)) is some(found)
+      and (found.kind != :file or found.size > max_bytes) {
+    return false
+  }
+
   io.update("{folder_path}/{file_name(previous.name)}", max_bytes, wait: patience, found => {
-    if found is some(contents) and contents != previous.file { fail Taken {} }
+    if found is some(contents)
+        and contents != previous.file
+        and not (is_retry and contents == file) {
+      fail Taken {}
+    }
+
     copy file
   }) catch Taken(_) {
     return false

@@ -87,6 +87,7 @@ pub fn Session.respond(edit self, line: Str) -> Lines {
 
   // A line that's blank, mistaken or refused changes nothing: not the farm, the date or the notes.
   claim Session.obey returned _ or identical(self, old self)
+  claim if @has_quit { @farm.standing == :renting }
 
   if line.is_blank() { return [] }
   parsed = command.parse(line, @farm.day) catch mistake { return paragraph(mistake.advice) }
@@ -100,6 +101,9 @@ fn Session.obey(edit self, parsed: Command) -> Lines {
 
   // Nor does reading a page change anything.
   claim parsed is :act(_) | :next | :tend(_) | :undo | :quit or identical(self, old self)
+
+  // Nor does quitting win or lose the game.
+  claim if @has_quit and not old @has_quit { identical(@farm, old @farm) }
 
   // The farm and the notes never change unless a step is added or removed, which brings on a save.
   claim @steps.size != (old @steps).size or (@farm == old @farm and @diary == old @diary)

@@ -12,9 +12,11 @@ import ./wording { Lines, columns, paragraph }
 
 pub type Sitting {
   pub readonly game: Session,
-  source: Save? = none,      // what the game was last saved as, or loaded from
-  is_unsaved: Bool = false,  // It has changed since then, and the player has been told.
+  source: Save? = none,       // what the game was last saved as, or loaded from
+  has_changed: Bool = false,  // since it was begun or loaded
+  is_unsaved: Bool = false,   // The last try at keeping it failed, and the player has been told.
 }
+  claim @has_changed or not @is_unsaved
 
 // Why a save couldn't be used, in words for the player.
 pub data Trouble { reason: Text }
@@ -56,11 +58,13 @@ pub fn Sitting.welcome(self) -> Lines {
 pub fn Sitting.respond(edit self, line: Str) -> Lines {
   require not @game.is_over()
 
-  // Play never touches a save but by keeping the game, and only when the line changed it and didn't
-  // end it.
+  // Play never touches a save but by keeping the game. That's only once the player has changed it,
+  // and never after a win or a loss.
   claim never uses files except [files.read, Sitting.run, Sitting.keep_game]
   claim before Sitting.keep_game(now) {
-    now.game.steps.size != (old @game).steps.size and not now.game.is_over()
+    now.game.farm.standing == :renting
+      and (now.game.steps.size != (old @game).steps.size
+        or (old @has_changed and (now.game.has_quit or command.parse_errand(line) == :whereabouts)))
   }
 
   if command.parse_errand(line) is some(errand) {
@@ -73,15 +77,31 @@ pub fn Sitting.respond(edit self, line: Str) -> Lines {
 
   // The line that wins or loses isn't saved, so that the ending can be tried again.
   if @game.steps.size == steps_before or @game.is_over() { return reply }
+  @has_changed = true
   reply + @keep_game()
+}
+
+// Keeps the game if it has to, now that no more lines will come.
+pub fn Sitting.end_input(edit self) -> Lines {
+  require not @game.is_over()
+
+  if not @is_at_risk() { return [] }
+  news = @keep_game()
+  if @is_unsaved { news + paragraph(not_saved) } else { news }
 }
 
 fn Sitting.run(edit self, errand: Errand) -> Lines {
   // Only a load that succeeds changes the game in hand, and only over drops unsaved changes.
-  claim (succeeds and errand is :load(_, _)) or identical(self, old self)
+  claim (succeeds and errand is :load(_, _)) or identical(@game, old @game)
+  claim (succeeds and errand is :load(_, _) | :whereabouts) or identical(self, old self)
   claim if old @is_unsaved and errand is :load(_, false) { fails }
 
-  // No errand replaces a file without over, or removes one but forget.
+  // Only save alone keeps the game. No other errand replaces a file without over, or removes one
+  // but forget.
+  claim before Sitting.keep_game(now) {
+    errand is :whereabouts and old @has_changed and identical(now, old self)
+  }
+
   claim before io.Folder.save(_, _, _, _, _) { errand is :save(_, true) }
   claim before io.Folder.remove(_, _, _) { errand is :forget(_) }
   claim never uses files except [
@@ -91,6 +111,7 @@ fn Sitting.run(edit self, errand: Errand) -> Lines {
     io.Folder.save_new,
     io.Folder.save,
     io.Folder.remove,
+    Sitting.keep_game,
   ]
 
   match errand {
@@ -98,7 +119,7 @@ fn Sitting.run(edit self, errand: Errand) -> Lines {
     :save(word, is_over) => @keep_copy(read_name(word), is_over)
     :load(word, is_over) => {
       name = read_name(word)
-      if @is_unsaved and not is_over {
+      if not is_over and @is_at_risk() {
         fail Trouble {
           reason: "This game has changes that weren't saved. To drop them: load {name.text} over",
         }
@@ -162,10 +183,12 @@ fn Sitting.own_save(self) -> Save? {
 
 // Returns what the player has to be told, which is usually nothing.
 fn Sitting.keep_game(edit self) -> Lines {
+  require @has_changed
+
   own = @own_save()
   saved = attempt("The game can't be saved, but you can play on", () => {
     file = save_file.encode(@game)
-    Save { name: save_folder.keep_game(own, file), file }
+    Save { name: save_folder.keep_game(own, file, is_retry: @is_unsaved), file }
   }) catch trouble {
     if @is_unsaved { return [] }
     @is_unsaved = true
@@ -183,16 +206,32 @@ fn Sitting.keep_game(edit self) -> Lines {
   []
 }
 
-// This looks at the file, since another run may have replaced or forgotten it.
-fn Sitting.whereabouts(self) -> Lines {
-  if not @is_unsaved and @source is some(save) and is_intact(save) {
+// Keeps the game if it has to, and says where it is.
+fn Sitting.whereabouts(edit self) -> Lines {
+  var news = Lines(), is_saved = @is_saved()
+  if @has_changed and not is_saved {
+    news = @keep_game()
+    is_saved = not @is_unsaved
+  }
+
+  if is_saved and @source is some(save) {
     name = save.name.text
-    return paragraph("This game is saved as {name}. To resume it, start with --load {name}")
+    return news + paragraph("This game is saved as {name}. To resume it, start with --load {name}")
   }
 
   // A game that was taken back to its first morning has no steps, but that's not why it's unsaved.
-  has_begun = not @game.steps.is_empty() or @is_unsaved or @own_save() is not none
-  [if has_begun { "This game isn't saved." } else { "This game isn't saved, as it hasn't begun." }]
+  has_begun = not @game.steps.is_empty() or @has_changed or @own_save() is not none
+  news + paragraph(if has_begun { not_saved } else { "This game isn't saved, as it hasn't begun." })
+}
+
+const not_saved = "This game isn't saved."
+
+// True if this run has the only copy of some play.
+fn Sitting.is_at_risk(self) -> Bool { @has_changed and not @is_saved() }
+
+// This looks at the file, since another run may have replaced or forgotten it.
+fn Sitting.is_saved(self) -> Bool {
+  not @is_unsaved and @source is some(save) and is_intact(save)
 }
 
 fn is_intact(save: Save) -> Bool {
