@@ -375,3 +375,44 @@ test "undo brings back the game from before each line that changed it" (
     }
   }
 }
+
+// It's 27 May, with four spoonfuls in their fifth instar and little left to spare above keep 35.
+fn big_game() -> Session {
+  var game = Session.new(3)
+  _ = game.say("hatch 4; warm nursery 25; warm hall 25; keep 35; next; tend 8; split; tend 5")
+  expect game.say("split; tend 6; split; tend 5; tend 1").contains("== 27 May, year 1: 679 coppers")
+  game
+}
+
+fn Session.tend_until_sale(edit self) -> Size {
+  while @farm.batches[0].status != :sold { _ = @say("tend") }
+  @farm.batches[0].value()
+}
+
+test "tending stops on each morning that the grove is short" {
+  var game = big_game()
+  first = game.say("tend")
+  expect first.contains("== 28 May")
+  expect first.contains("The worms need 18.0 kg more, and the grove can spare only 14.7 kg")
+  second = game.say("tend")
+  expect second.contains("== 29 May, year 1: 515 coppers ==")
+  expect second.contains("The worms need 17.0 kg more, and the grove can spare only 3.2 kg")
+  _ = game.say("keep 20")
+  expect game.tend_until_sale() == 19_146
+}
+
+test "tending stops for a second day's warning of rain" {
+  var game = Session.new(4)
+  _ = game.say("hatch 2; warm nursery 25; keep 35; next; split a b; tend 19; split; warm hall 25")
+  _ = game.say("tend 2; warm nursery 27; warm hall 27; pick 20kg")
+  first = game.say("look")
+  expect first.contains("== 23 May") and first.contains("! Rain tomorrow")
+  second = game.say("tend")
+  expect second.contains("== 24 May, year 1: 1,952 coppers ==")
+  expect second.contains(" 7.2 kg in the basket") and second.contains("! Rain tomorrow")
+
+  // An action doesn't repeat it.
+  expect not game.say("pick 8kg").contains("!")
+  third = game.say("tend 1")
+  expect third.contains(" 3.6 kg in the basket") and not third.contains("!")
+}
