@@ -416,3 +416,48 @@ test "tending stops for a second day's warning of rain" {
   third = game.say("tend 1")
   expect third.contains(" 3.6 kg in the basket") and not third.contains("!")
 }
+
+type Spoons = Int where 1 <= it <= 6
+type LowKeep = Int where 25 <= it <= 55
+
+fn Session.warnings(self) -> Text {
+  concern.warnings(@farm).map(line => "{line.trim()}").join(" ")
+}
+
+// A game whose eggs have just hatched, with every stove lit.
+fn rearing_game(seed: u64, spoons: Size, hatch_day: calendar.Day, keep: Int) -> Session {
+  var game = Session.new(seed)
+  for place in room.Room.all { _ = game.say("warm {place.name} 26") }
+  day = 1 + hatch_day % 100
+  _ = game.say("keep {keep}; hatch {spoons} {calendar.date_text(day)}; tend 153")
+  game
+}
+
+// The model tends a day at a time, and reads each morning's notes and warnings.
+test "tending stops just for news, a new warning, or any of rain or of too few leaves" (
+  seed: u64,
+  spoons: Spoons,
+  hatch_day: calendar.Day,
+  keep: LowKeep,
+) {
+  set_time_limit(120s)
+  news = ["Starved to death", "Sickened and died", "The reeler", "is over", "is dead"]
+  daily = ["Rain tomorrow", "the grove can spare only", "you can pick only"]
+  var game = rearing_game(seed, spoons, hatch_day, keep)
+  while game.farm.batches[0].status != :sold {
+    _ = game.say("split")
+    var model = copy game
+    loop {
+      known = concerns(model.farm)
+      notes = model.say("tend 1")
+      if news.any(words => notes.contains(words))
+          or daily.any(words => model.warnings().contains(words))
+          or concerns(model.farm).any(trouble => not known.has(trouble)) {
+        break
+      }
+    }
+
+    _ = game.say("tend 153")
+    expect game.farm.day == model.farm.day
+  }
+}
