@@ -28,6 +28,7 @@ None.
     line, and play goes on as if I'd never typed it.
 17. While saves can be written, no play of mine is dropped unless I type `over`, `undo` or `forget`,
     or the game is won or lost.
+18. `tend` never goes on into a day whose page warns of rain or of too few leaves.
 
 ## Other rules
 The game's own `guide` gives the numbers for worms, warmth, picking, trees and prices.
@@ -69,7 +70,9 @@ The game's own `guide` gives the numbers for worms, warmth, picking, trees and p
   worms gets more of them. `move` is another word for `merge`.
 - `sort` moves the molting worms if others are eating, and otherwise those that are furthest ahead.
 - Warnings are shown each morning, and again after any action that brings on a new one.
-- `tend` stops for a hatching, a sale, a death, the season's end or a warning that's new.
+- `tend` stops for a hatching, a sale, a death, the season's end or a warning that's new. It
+  also stops on every morning that warns of rain tomorrow, that the grove can't spare enough, or
+  that you can't pick enough. Typing `tend` on such a morning always does that day.
 - Worms that haven't finished on 30 September are given away, and their batch's cocoons are sold.
 - The landlord judges the grove after winter's toll. Whoever can buy the house does so, and owes no
   rent for that year.

@@ -19,6 +19,14 @@ pub type Concern =
   | rain_is_coming
   | draining(TreeId)
 
+// True of a trouble that's about one day, so that having seen yesterday's says nothing of today's.
+pub table Concern.is_daily(self) -> Bool {
+  :grove_is_short or :hands_are_short or :rain_is_coming => true
+  :crowded(_) or :out_of_step(_) or :hungry(_)  => false
+  :chilly(_) or :stifling(_) or :no_charcoal(_) => false
+  :draining(_)                                  => false
+}
+
 pub fn concerns(farm: Farm) -> List<Concern> {
   claim every concern in result { concern != :rain_is_coming or has_tomorrow(farm) }
 

@@ -188,7 +188,8 @@ fn tend(edit farm: Farm, edit notes: List<Lines>, days: Days) -> Days {
   for day in 1..=days {
     invariant is_at(after_tending(start, day - 1), farm, notes)
 
-    known = concerns(farm)
+    // A daily trouble is a new one each morning.
+    known = concerns(farm).filter(trouble => not trouble.is_daily())
     night = tend_one_day(edit farm, edit notes)
     if has_news(night) or has_new_trouble(farm, known) { return day }
   }

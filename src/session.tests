@@ -23,9 +23,10 @@ test "tending stops for a hatching, after a week, and for a new trouble" {
 
 test "tending stops as soon as worms die" {
   var game = Session.new(3)
-  _ = game.say("hatch 1; warm nursery 25; keep 100; tend; tend")
+  _ = game.say("hatch 1; warm nursery 25; next; next; next; feed a 0")
+  known = concerns(game.farm)
   expect game.say("tend").contains("Starved to death: 10 in A.")
-  expect game.farm.day == 4
+  expect game.farm.day == 4 and concerns(game.farm) == known
 }
 
 test "tending leaves a fasting tray alone for one day only, and next feeds nobody" {
