@@ -462,3 +462,30 @@ test "tending stops just for news, a new warning, or any of rain or of too few l
     expect game.farm.day == model.farm.day
   }
 }
+
+const picking_warning = "! Today's picking would leave trees living off their roots:"
+
+test "tending stops before it picks trees below 35%, and then goes on if it's asked to" {
+  var game = big_game()
+  expect not game.say("keep 20; look").contains("roots")
+  first = game.say("tend")
+  expect first.contains("== 28 May") and first.contains(" 84.7 kg in leaf")
+  expect first.contains("health 92%")
+  expect first.ends_with("\n{picking_warning} 1 2 3 4 5 6 7 8. To\n  spare them: keep 35")
+  second = game.say("tend")
+  expect second.contains("Picked 18.0 kg") and second.contains("== 29 May")
+  expect second.contains("! Trees living off their roots: 1 2 3 4 5 6 7 8.")
+  expect not second.contains(picking_warning)
+}
+
+test "the warning about today's picking follows the keep, and leaves out trees that are draining" {
+  var game = big_game()
+  morning = game.say("tend")
+  expect morning.contains("== 28 May") and not morning.contains("roots")
+  expect game.say("keep 34").contains("{picking_warning} 1 2 3 4 5 6 7 8. To")
+  picked = game.say("pick 4kg from 8")
+  expect picked.contains("{picking_warning} 1 2 3 4 5 6 7. To")
+  expect picked.contains("! Trees living off their roots: 8.")
+  page = game.say("keep 35; look")
+  expect page.contains("! Trees living off their roots: 8.") and page.count("roots") == 1
+}
