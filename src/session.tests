@@ -489,3 +489,68 @@ test "the warning about today's picking follows the keep, and leaves out trees t
   page = game.say("keep 35; look")
   expect page.contains("! Trees living off their roots: 8.") and page.count("roots") == 1
 }
+
+type Kilograms = Int where 0 <= it <= 12
+type TreeNumber = Int where 1 <= it <= 8
+
+type Chore =
+  | keep(LowKeep)
+  | pick(Kilograms)
+  | pick_from(Kilograms, TreeNumber)
+  | feed(FirstTrays, Kilograms)
+  | tend(Few)
+
+fn Chore.line(self) -> Text {
+  match self {
+    :keep(percent) => "keep {percent - 10}"
+    :pick(amount) => "pick {amount}kg"
+    :pick_from(amount, tree) => "pick {amount}kg from {tree}"
+    :feed(id, amount) => "feed {room.letter(id)} {amount}kg"
+    :tend(days) => "tend {days}"
+  }
+}
+
+// The trees that a reply's warning about today's picking names, counted from 1.
+fn warned_trees(reply: Str) -> List<Int> {
+  rest = reply.cut_text(picking_warning).1 else return []
+  rest.cut('.').0.words().filter_map(word => word.to_int())
+}
+
+// The same for the trees that the daily round really takes below 35%.
+fn drained_trees(before: Farm) -> List<Int> {
+  var after = copy before
+  after.pick_and_feed()
+  var numbers = List<Int>()
+  for id, tree in before.grove.trees {
+    line = 35 * tree.crown
+    if 100 * tree.leaves >= line and 100 * after.grove.trees[id].leaves < line {
+      numbers.push(id + 1)
+    }
+  }
+
+  numbers
+}
+
+test "tend only picks a tree below 35% after a warning, which names no other tree" (
+  seed: u64,
+  hatch_day: calendar.Day,
+  keep: LowKeep,
+  chores: List<Chore>,
+) {
+  set_time_limit(120s)
+  var game = rearing_game(seed, 5, hatch_day % 10, keep - 10)
+  _ = game.say("split; tend 1;".repeat(21))
+  var warned = warned_trees(game.say("look"))
+  for chore in chores + List.filled(4, :tend(3)) {
+    var model = copy game
+    reply = game.say(chore.line())
+    while model.farm.day < game.farm.day {
+      expect drained_trees(model.farm).all(tree => warned.has(tree))
+      _ = model.say("tend 1")
+    }
+
+    if game.farm.batches[0].status == :sold { return }
+    if chore is :tend(_) or reply.contains("! ") { warned = warned_trees(reply) }
+    expect warned_trees(game.say("look")) == drained_trees(game.farm)
+  }
+}
