@@ -28,7 +28,8 @@ None.
     line, and play goes on as if I'd never typed it.
 17. While saves can be written, no play of mine is dropped unless I type `over`, `undo` or `forget`,
     or the game is won or lost.
-18. `tend` never goes on into a day whose page warns of rain or of too few leaves.
+18. `tend` never goes on into a day whose page warns of rain or of too few leaves, and never picks a
+    tree below 35% unless I've been warned.
 
 ## Other rules
 The game's own `guide` gives the numbers for worms, warmth, picking, trees and prices.
@@ -70,6 +71,8 @@ The game's own `guide` gives the numbers for worms, warmth, picking, trees and p
   worms gets more of them. `move` is another word for `merge`.
 - `sort` moves the molting worms if others are eating, and otherwise those that are furthest ahead.
 - Warnings are shown each morning, and again after any action that brings on a new one.
+- You're warned of each living tree that today's `tend` would pick from 35% or more to below it. That
+  comes last among the warnings, and is new whenever it names a tree that it didn't just before.
 - `tend` stops for a hatching, a sale, a death, the season's end or a warning that's new. It
   also stops on every morning that warns of rain tomorrow, that the grove can't spare enough, or
   that you can't pick enough. Typing `tend` on such a morning always does that day.

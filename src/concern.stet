@@ -1,7 +1,7 @@
 // The troubles that a keeper would notice in the morning, and what can be done about each.
 import ./calendar { last_day }
 import ./farm { Farm, wet_day_picking }
-import ./grove { TreeId, draining_below }
+import ./grove { TreeId, draining_below, tree_count }
 import ./leaf { Leaf }
 import ./room { Room, TrayId, all_trays }
 import ./wording { Lines, hanging, letters, weight }
@@ -18,13 +18,14 @@ pub type Concern =
   | hands_are_short
   | rain_is_coming
   | draining(TreeId)
+  | picking_would_drain(TreeId)
 
 // True of a trouble that's about one day, so that having seen yesterday's says nothing of today's.
 pub table Concern.is_daily(self) -> Bool {
   :grove_is_short or :hands_are_short or :rain_is_coming => true
-  :crowded(_) or :out_of_step(_) or :hungry(_)  => false
-  :chilly(_) or :stifling(_) or :no_charcoal(_) => false
-  :draining(_)                                  => false
+  :crowded(_) or :out_of_step(_) or :hungry(_)           => false
+  :chilly(_) or :stifling(_) or :no_charcoal(_)          => false
+  :draining(_) or :picking_would_drain(_)                => false
 }
 
 pub fn concerns(farm: Farm) -> List<Concern> {
@@ -61,8 +62,9 @@ fn room_concerns(farm: Farm) -> List<Concern> {
 
 fn leaf_concerns(farm: Farm) -> List<Concern> {
   var found = List<Concern>()
-  if farm.shortfall() > farm.grove.spare(farm.keep) { found.push(:grove_is_short) }
-  if farm.shortfall() > farm.picking_left() { found.push(:hands_are_short) }
+  shortfall = farm.shortfall()
+  if shortfall > farm.grove.spare(farm.keep) { found.push(:grove_is_short) }
+  if shortfall > farm.picking_left() { found.push(:hands_are_short) }
   if has_tomorrow(farm)
       and farm.weather(farm.day + 1).is_wet
       and need_tomorrow(farm) > wet_day_picking {
@@ -70,7 +72,13 @@ fn leaf_concerns(farm: Farm) -> List<Concern> {
   }
 
   for id, tree in farm.grove.trees {
-    if tree.is_alive() and tree.cover() < draining_below { found.push(:draining(id)) }
+    if tree.is_draining() { found.push(:draining(id)) }
+  }
+
+  for id, tree in farm.grove_after_picking().trees {
+    if tree.is_draining() and not farm.grove.trees[id].is_draining() {
+      found.push(:picking_would_drain(id))
+    }
   }
 
   found
@@ -119,11 +127,10 @@ fn advice(concern: Concern, found: [Concern], farm: Farm) -> Text {
       "Rain tomorrow will hold you to {weight(wet_day_picking)}, and the worms may need "
         + "{weight(need_tomorrow(farm))}. "
         + "Pick extra today, though a quarter of it will wilt."
-    :draining(_) => {
-      numbers =
-        found.filter_map(each => if each is :draining(id) { some("{id + 1}") } else { none })
-      "Trees living off their roots: {numbers.join(" ")}. Let them rest."
-    }
+    :draining(_) =>
+      "Trees living off their roots: {trees_with(found, id => :draining(id))}. Let them rest."
+    :picking_would_drain(_) => "Today's picking would leave trees living off their roots: "
+      + "{trees_with(found, id => :picking_would_drain(id))}. To spare them: keep {draining_below}"
   }
 }
 
@@ -133,6 +140,15 @@ fn keep_hint(farm: Farm) -> Text {
 
 fn trays_with(found: [Concern], trouble: fn(TrayId) -> Concern) -> Text {
   letters(all_trays().filter(id => found.has(trouble(id))))
+}
+
+fn trees_with(found: [Concern], trouble: fn(TreeId) -> Concern) -> Text {
+  var numbers = List<Text>()
+  for id in 0..tree_count {
+    if found.has(trouble(id)) { numbers.push("{id + 1}") }
+  }
+
+  numbers.join(" ")
 }
 
 test "a new farm has no troubles" (seed: u64) { expect concerns(Farm.new(seed)) == [] }

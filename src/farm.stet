@@ -294,6 +294,13 @@ pub fn Farm.pick_and_feed(edit self) {
   @feed_rations()
 }
 
+// The grove as the daily round would leave it.
+pub fn Farm.grove_after_picking(self) -> Grove {
+  var grove = copy @grove
+  _ = grove.pick_evenly(min(@shortfall(), @picking_left()), @keep)
+  grove
+}
+
 // Gives one tray this much for today, or its ration, as far as the basket allows. It's owed
 // whatever it then lacks of its due.
 pub fn Farm.feed_by_hand(edit self, id: TrayId, amount: Leaf?) {

@@ -3,7 +3,7 @@ import ./batch { Batch }
 import ./calendar { date_text, last_day, month_of }
 import ./concern
 import ./farm { Farm }
-import ./grove { Tree, draining_below, thriving_from }
+import ./grove { Tree, thriving_from }
 import ./room { Room, TrayId, all_trays, letter, room_of }
 import ./wording { Lines, columns, coppers, counted, doing, hanging, sky, weight }
 import ./worm { Grade, Worm }
@@ -136,7 +136,7 @@ pub fn trees(farm: Farm) -> Lines {
 
 fn condition(tree: Tree) -> Text {
   if not tree.is_alive() { return "dead" }
-  if tree.cover() < draining_below { return "draining its roots" }
+  if tree.is_draining() { return "draining its roots" }
   if tree.cover() < thriving_from { "holding on" } else { "thriving" }
 }
 

@@ -486,7 +486,8 @@ test "the warning about today's picking follows the keep, and leaves out trees t
   picked = game.say("pick 4kg from 8")
   expect picked.contains("{picking_warning} 1 2 3 4 5 6 7. To")
   expect picked.contains("! Trees living off their roots: 8.")
-  page = game.say("keep 35; look")
+  expect game.say("keep 35").contains("the grove can spare only")
+  page = game.say("look")
   expect page.contains("! Trees living off their roots: 8.") and page.count("roots") == 1
 }
 
