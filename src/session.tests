@@ -555,3 +555,15 @@ test "tend only picks a tree below 35% after a warning, which names no other tre
     expect warned_trees(game.say("look")) == drained_trees(game.farm)
   }
 }
+
+test "a split leaves no tray crowded when one worm lags behind the rest" {
+  var game = hatched_game(1)
+  _ = game.say("tend 18; pick; feed a 631.55g; next")
+  worms = game.farm.house.trays[0].worms
+  expect (worms.count(worm => worm.is_molting()), worms.count(worm => worm.is_feeding()))
+    == (999, 1)
+  _ = game.say("split")
+  expect game.headcounts() == [500, 500]
+  expect game.farm.house.trays[..2].map(tray => tray.crowding()) == [100, 100]
+  expect game.tend_until_sale() == 4_880
+}
