@@ -79,3 +79,43 @@ test "a split leaves the trays equally full, whatever worms were mixed in it" (
   // Worms come whole, and the percentage is rounded up.
   for tray in house.trays[..others + 1] { expect (tray.crowding() - fair).abs() <= 1 }
 }
+
+type Slack = Int where 0 <= it <= 3
+type FewOthers = Int where 1 <= it <= 4
+type Handful = Int where 0 <= it <= 30
+
+// The worms fill all of the trays to within a few large ones, either way. The groups are mixed in
+// among those.
+fn nearly_full_house(groups: [(Instar?, Handful, u16)], trays: Size, slack: Slack) -> House {
+  var worms = List<Worm>()
+  large = Worm { batch: 0, vigor: 50, stage: :feeding(:fifth, 0) }
+  small_space =
+    groups.sum(((instar, count, _)) => count * (instar.map(age => space_of(age)) else 0))
+  worms.grow_by(500 * trays - small_space / 240 + 1 - slack, large)
+  for (instar, count, place) in groups {
+    stage: Stage = if instar is some(age) { :feeding(age, 0) } else { :spinning(0) }
+    at = Int(place) * 97 % (worms.size + 1)
+    for _ in 0..count { worms.insert(at, Worm { ..large, stage }) }
+  }
+
+  var house = House.new()
+  house.add_worms(0, worms)
+  house
+}
+
+fn space_of(instar: Instar) -> Int { 120_000 / instar.per_tray }
+
+test "a split never leaves a tray crowded while one of its worms would fit on another" (
+  groups: List<(Instar?, Handful, u16)>,
+  others: FewOthers,
+  slack: Slack,
+) {
+  var house = nearly_full_house(groups.first_items(12), others + 1, slack)
+  house.split(0, List.filled_by(others, at => at + 1))
+  trays = house.trays[..others + 1]
+  for crowded in trays.filter(tray => tray.crowding() > 100) {
+    for worm in Set.of(crowded.worms) {
+      for tray in trays { expect Tray { worms: tray.worms + [worm] }.crowding() > 100 }
+    }
+  }
+}
