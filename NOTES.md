@@ -1,7 +1,9 @@
 # Notes
 
 ## Open questions
-None.
+- **Does a spinning worm "fit" on a tray that's exactly full?** It takes no space, so here it fits on
+  any tray that isn't over 100%. If a split has to leave one tray crowded, that tray's spinning worms
+  go to one that isn't. This doesn't make the tray less full, but crowding marks their silk too.
 
 ## Rules that must always hold
 1. A worm grows only by the leaves that it eats itself, and gets through a molt only by the warmth
@@ -30,6 +32,7 @@ None.
     or the game is won or lost.
 18. `tend` never goes on into a day whose page warns of rain or of too few leaves, and never picks a
     tree below 35% unless I've been warned.
+19. No split leaves a tray crowded while one of its worms would fit on another of its trays.
 
 ## Other rules
 The game's own `guide` gives the numbers for worms, warmth, picking, trees and prices.
@@ -68,7 +71,8 @@ The game's own `guide` gives the numbers for worms, warmth, picking, trees and p
   ignores `keep`. A weight needs its unit, and weights are shown rounded up.
 - `split` uses empty trays in the same room first, and then in the hall. The most crowded tray is
   served first. It leaves the trays equally full, as nearly as whole worms allow, so a tray of small
-  worms gets more of them. `move` is another word for `merge`.
+  worms gets more of them. If that leaves one over 100%, its largest worms that fit go to the
+  emptiest of the others, until it's no longer crowded. `move` is another word for `merge`.
 - `sort` moves the molting worms if others are eating, and otherwise those that are furthest ahead.
 - Warnings are shown each morning, and again after any action that brings on a new one.
 - You're warned of each living tree that today's `tend` would pick from 35% or more to below it. That
@@ -90,7 +94,7 @@ The game's own `guide` gives the numbers for worms, warmth, picking, trees and p
 - Of two runs of one `game-N`, the first to change keeps the name. If it takes all of its changes
   back, it's as if it had made none, and the next to change keeps the name.
 - A version that changes the rules of rearing or the daily notes may refuse older saves. Any other
-  has to load them.
+  has to load them, except a save with a split that now comes out differently.
 - You're told once that a game can't be saved, and again only if saving has worked in between.
 - `quit`, and `save` alone, look at the file before they say that the game is saved. A copy that
   you've loaded and not changed counts as saved under the copy's name. A game that you've loaded and

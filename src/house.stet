@@ -170,6 +170,24 @@ pub fn House.split(edit self, from: TrayId, others: [TrayId]) {
   for done, to in others {
     @move_last(@trays[from].last_share(others.size + 1 - done), from, to)
   }
+
+  @relieve([from] + others)
+}
+
+// Shares are rounded to whole worms, which can leave one tray crowded while another has room. This
+// moves worms to the emptiest of these trays, for as long as one from a crowded tray would fit.
+fn House.relieve(edit self, ids: [TrayId]) {
+  claim same_worms(old self, self) and @leaves() == (old self).leaves()
+  claim every id: TrayId { ids.has(id) or @trays[id] == (old @trays)[id] }
+
+  loop {
+    to = ids.max_by(id => @trays[id].free_space()) else return
+    room = @trays[to].free_space()
+    from = ids.first_where(id => @trays[id].crowding() > 100 and @trays[id].has_worm_within(room))
+      else return
+    count = @trays[from].put_best_fit_last(room)
+    @move_last(count, from, to)
+  }
 }
 
 // Moves the worms that are out of step with the rest to another tray.

@@ -119,3 +119,23 @@ test "a split never leaves a tray crowded while one of its worms would fit on an
     }
   }
 }
+
+test "a crowded tray gives up its spinning worms only if it has to stay crowded" {
+  (large, sizes) = each((999, [504, 500]), (1000, [501, 504]))
+  var house = House.new()
+  house.put(0, 4, :spinning(0))
+  house.put(0, 1, :feeding(:first, 0))
+  house.put(0, large, :feeding(:fifth, 0))
+  house.split(0, [1])
+  expect house.sizes()[..2] == sizes
+}
+
+test "a split that leaves no tray crowded, or none with room, keeps the worms in order" {
+  var house = House.new()
+  house.put(0, each(0, 900, 1200), :feeding(:fifth, 0))
+  house.put(0, 7, :feeding(:second, 0))
+  house.put(0, 11, :feeding(:fourth, 0))
+  before = copy house.trays[0].worms
+  house.split(0, [1])
+  expect house.trays[0].worms + house.trays[1].worms == before
+}

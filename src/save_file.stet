@@ -6,7 +6,8 @@ import tasks
 import xxh
 import ./session { Session, Step }
 
-// Raise this when a rule changes. The fingerprint only shows changes to what has already happened.
+// Raise this when a rule changes, unless older saves are to play on under the new one. The
+// fingerprint only shows changes to what has already happened.
 const rules_version = 1
 
 data Contents { rules_version: Int, seed: u64, steps: List<Step>, fingerprint: u64 }

@@ -70,6 +70,20 @@ test "a save from the first version goes back a day at a time, and its later lin
   expect game == Session.new(3)
 }
 
+test "an older save still loads, though its tending went on where it would now stop" {
+  hex = "8f957be484019dfcace9ecf7fe6fc1c168c265be0401c1c168c2c2e7c073101819c1c168c2c2e7c08c6f1819"
+    + "c1c168c1337a1823c05ed1c1116b08c1c168c05366c1116b05c1c168c05366c1116b06c1c168c05366c1116b"
+    + "05c1116b01c1116b01c1116b0201031f58029f954f6a5234"
+  game = decode(codec.from_hex(hex) else panic("it's hex"))
+  expect (game.farm.day, game.farm.purse, game.steps.last()) == (29, 416, some(:tend_for(2)))
+}
+
+test "an older save is refused if its split left a tray crowded for nothing" {
+  hex = "47f73a2984019dfcace9ecf7fe68c1c168c265be0101c1c168c2c2e7c073101819c05ed1c1116b12c1c168c2"
+    + "b917e0e0c1c168c210cd001afea209c05ed1c1c168c0536601031fc33a2e19edf5135b"
+  expect decode(codec.from_hex(hex) else panic("it's hex")) fails Flaw.unresumable
+}
+
 test "a save that's cut at any length, or has any byte changed to any other, is damaged" {
   file = encode(played(3, "hatch 1; warm nursery 25; next"))
   for at in 0..file.size {

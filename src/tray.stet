@@ -28,13 +28,39 @@ pub fn Tray.last_share(self, parts: Int) -> Size {
   claim result <= @worms.size
 
   if @crowding() == 0 { return @worms.size / parts }
-  var space_left = @worms.sum(worm => space(worm)) / parts
+  @last_within(@worms.sum(worm => space(worm)) / parts)
+}
+
+// How many worms from the end of the list take no more than this much space.
+fn Tray.last_within(self, limit: Int) -> Size {
+  claim result <= @worms.size
+
+  var space_left = limit
   for at, worm in reverse @worms {
     if space(worm) > space_left { return @worms.size - 1 - at }
     space_left -= space(worm)
   }
 
   @worms.size
+}
+
+// This is negative if it's crowded.
+pub fn Tray.free_space(self) -> Int { tray_space - @worms.sum(worm => space(worm)) }
+
+pub fn Tray.has_worm_within(self, room: Int) -> Bool { @worms.any(worm => space(worm) <= room) }
+
+// Puts the largest worm that fits in `room` at the end of the list. Returns how many to move from
+// there, which is more than one only if some of them are spinning, and take no space.
+pub fn Tray.put_best_fit_last(edit self, room: Int) -> Size {
+  require @has_worm_within(room)
+
+  claim is_permutation(@worms, old @worms) and @leaves == old @leaves
+  claim 1 <= result <= @worms.size
+
+  best = @worms.map(worm => space(worm)).filter(size => size <= room).max()
+    else panic("one of them fits")
+  @worms.sort_by(worm => space(worm) == best)
+  @last_within(best)
 }
 
 // The most that all the worms there could ever be would eat in a day.
