@@ -71,7 +71,8 @@ An *action* is a command that works on the farm without ending the day, such as 
   "more needed" is 0. So does `tend`, if `keep` and the day's limit let you pick what's needed.
 - **Rearranging.** No action but `give` changes the house's worms, in number, age or anything else.
   A tray that has worms can be merged into any other, and they all go there. It can be split onto
-  any empty ones, and the other trays are left alone.
+  any empty ones, and the other trays are left alone. A split never leaves a tray over 100% while one
+  of its worms would fit on another of the trays that it was spread over.
 - **Leaves.** Every action adds to the house just what the grove loses, and does nothing else to a
   tree. Picking from a named tree touches no other. Overnight, what's left on the trays is
   lost, and a quarter of the basket wilts.

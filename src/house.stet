@@ -158,6 +158,17 @@ pub fn House.merge(edit self, from: TrayId, to: TrayId) {
   @move_last(@trays[from].worms.size, from, to)
 }
 
+// None of these trays is crowded while one of its worms would fit on another of them.
+pub spec fn House.is_well_spread(self, ids: [TrayId]) -> Bool {
+  every id in ids {
+    every worm in @trays[id].worms {
+      every other in ids {
+        @trays[id].crowding() <= 100 or not @trays[other].has_room_for(worm)
+      }
+    }
+  }
+}
+
 // Shares a tray's worms between itself and the others, so that they take the same space in each.
 pub fn House.split(edit self, from: TrayId, others: [TrayId]) {
   require not others.has(from)
@@ -166,6 +177,8 @@ pub fn House.split(edit self, from: TrayId, others: [TrayId]) {
   claim every id: TrayId {
     id == from or others.has(id) or @trays[id] == (old @trays)[id]
   }
+
+  claim @is_well_spread([from] + others)
 
   for done, to in others {
     @move_last(@trays[from].last_share(others.size + 1 - done), from, to)
@@ -179,14 +192,23 @@ pub fn House.split(edit self, from: TrayId, others: [TrayId]) {
 fn House.relieve(edit self, ids: [TrayId]) {
   claim same_worms(old self, self) and @leaves() == (old self).leaves()
   claim every id: TrayId { ids.has(id) or @trays[id] == (old @trays)[id] }
+  claim @is_well_spread(ids)
+  claim terminates
 
   loop {
+    decreases @trays.sum(tray => if tray.crowding() > 100 { tray.worms.size } else { 0 })
+
     to = ids.max_by(id => @trays[id].free_space()) else return
     room = @trays[to].free_space()
     from = ids.first_where(id => @trays[id].crowding() > 100 and @trays[id].has_worm_within(room))
       else return
+    spec before = @trays
     count = @trays[from].put_best_fit_last(room)
     @move_last(count, from, to)
+
+    // No worm moves twice, since the tray that it goes to isn't crowded.
+    prove @trays[to].crowding() <= 100
+    prove @trays == before.with_item_at(from, @trays[from]).with_item_at(to, @trays[to])
   }
 }
 

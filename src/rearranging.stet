@@ -98,6 +98,8 @@ pub fn Farm.split(edit self, from: TrayId, others: [TrayId]) {
     id == from or others.has(id) or @house.trays[id] == (old @house).trays[id]
   }
 
+  claim if succeeds { @house.is_well_spread([from] + others) }
+
   if @house.is_vacant(from) { fail Refusal.tray_is_empty(from) }
   if others.is_empty() { fail Refusal.no_empty_tray }
   if others.has(from) or Set.of(others).size < others.size { fail Refusal.same_tray }

@@ -32,11 +32,15 @@ pub fn Tray.last_share(self, parts: Int) -> Size {
 }
 
 // How many worms from the end of the list take no more than this much space.
-fn Tray.last_within(self, limit: Int) -> Size {
+fn Tray.last_within(self, limit: Size) -> Size {
   claim result <= @worms.size
+  claim @worms[@worms.size - result..].sum(worm => space(worm)) <= limit
+  claim if @worms.last() is some(worm) and space(worm) <= limit { result >= 1 }
 
   var space_left = limit
   for at, worm in reverse @worms {
+    invariant space_left >= 0 and space_left + @worms[at..].sum(each => space(each)) == limit
+
     if space(worm) > space_left { return @worms.size - 1 - at }
     space_left -= space(worm)
   }
@@ -47,6 +51,11 @@ fn Tray.last_within(self, limit: Int) -> Size {
 // This is negative if it's crowded.
 pub fn Tray.free_space(self) -> Int { tray_space - @worms.sum(worm => space(worm)) }
 
+// True if it wouldn't be over 100% with this worm added.
+pub spec fn Tray.has_room_for(self, worm: Worm) -> Bool {
+  @worms.sum(each => space(each)) + space(worm) <= tray_space
+}
+
 pub fn Tray.has_worm_within(self, room: Int) -> Bool { @worms.any(worm => space(worm) <= room) }
 
 // Puts the largest worm that fits in `room` at the end of the list. Returns how many to move from
@@ -56,6 +65,7 @@ pub fn Tray.put_best_fit_last(edit self, room: Int) -> Size {
 
   claim is_permutation(@worms, old @worms) and @leaves == old @leaves
   claim 1 <= result <= @worms.size
+  claim @worms[@worms.size - result..].sum(worm => space(worm)) <= room
 
   best = @worms.map(worm => space(worm)).filter(size => size <= room).max()
     else panic("one of them fits")
