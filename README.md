@@ -80,6 +80,10 @@ An *action* is a command that works on the farm without ending the day, such as 
   one winter. A living tree with at least half its crown loses no leaves overnight in the season,
   and no roots to a night or a winter. Leaving more on a tree never gives it fewer leaves or weaker
   roots after either.
+- **Tending.** After its first day, `tend` never goes on into a day that has a warning of rain or of
+  too few leaves, or any warning that wasn't there when you typed it. The warning about today's
+  picking is raised for just those living trees that `tend` would take from 35% or more to below it.
+  When the other warnings are raised, and that any is printed, is only tested.
 - **Batches.** A batch's count of living worms always matches the trays, and with its dead, given
   away and graded it adds up to the eggs that hatched. Each death and cocoon is recorded once, under
   its own batch and grade. A batch is sold on the night that its last worm goes, and not before.
@@ -95,11 +99,15 @@ An *action* is a command that works on the farm without ending the day, such as 
   the moves that are left to take back. Play that changes neither adds nothing to take back. `undo`
   is refused just when no move is left. It doesn't take back a `load`, or any other command about
   saves.
-- **Saves.** Play only sets off a save if it made a move or took one back, and never if it ended the
-  game. It writes nothing else. Of the commands about saves, only `save NAME over` replaces a file,
-  only `forget` removes one, and only a `load` that succeeds changes the game in hand. `save` makes
-  no copy if you give it a name that begins with `game-`. Which file is written or removed, and what
-  goes in it, is only tested.
+- **Saves.** Play only sets off a save if it made a move or took one back, or if it's `quit` in a
+  game that you've changed, and never if it won or lost. It writes nothing else. Of the commands
+  about saves, only `save` alone keeps the game, and only one that you've changed. Otherwise only
+  `save NAME over` replaces a file, only `forget` removes one, and only a `load` that succeeds changes
+  the game in hand. `save` makes no copy if you give it a name that begins with `game-`.
+- **Changed games.** If you've changed the game since beginning or loading it, `load` without `over`
+  only succeeds if the last try at saving worked, and that file has just been read back the same.
+  `save` alone, `quit` and the end of input either find that, or try to keep the game. Which file is
+  written or removed, and what goes in it, is only tested.
 - **Crashes.** No line of play can make the game hang, apart from saving it: saving and loading are
   only tested to finish. No line or save can make it panic, unless you earn over a billion coppers,
   or a worm's age, hunger or strain passes 2^56 (see src/bounds.stet). This supposes that memory
@@ -128,6 +136,7 @@ The proofs follow these wherever they lead, and don't say that they're right.
   would have, that older saves load, and that a kill, a power cut or a failing disk leaves each save
   whole.
 - That playing on never changes a copy, that games get different names and never overwrite each
-  other, and that `load` and `forget` know when to refuse.
-- When `tend` stops, the warnings, the plan, and all that's printed.
+  other, that `forget` knows when to refuse, and that `load` never refuses for nothing.
+- That `tend` stops for news and doesn't stop for nothing, the other warnings, the plan, and all
+  that's printed.
 - The balance: scripted keepers show that care wins, stripping the trees loses and sorting pays.

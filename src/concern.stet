@@ -31,10 +31,22 @@ pub table Concern.is_daily(self) -> Bool {
 pub fn concerns(farm: Farm) -> List<Concern> {
   claim every concern in result { concern != :rain_is_coming or has_tomorrow(farm) }
 
+  // The trees that are warned of are just those that today's picking would take below 35%.
+  claim every id: TreeId {
+    result.has(:picking_would_drain(id)) == is_picked_too_far(farm, id)
+  }
+
   tray_concerns(farm) + room_concerns(farm) + leaf_concerns(farm)
 }
 
+spec fn is_picked_too_far(farm: Farm, id: TreeId) -> Bool {
+  (now, picked) = (farm.grove.trees[id], farm.grove_after_picking().trees[id])
+  now.is_alive() and 100 * now.leaves >= 35 * now.crown > 100 * picked.leaves
+}
+
 fn tray_concerns(farm: Farm) -> List<Concern> {
+  claim every concern in result { concern is :crowded(_) | :out_of_step(_) | :hungry(_) }
+
   var found = List<Concern>()
   for id, tray in farm.house.trays {
     if tray.crowding() > 100 { found.push(:crowded(id)) }
@@ -46,6 +58,8 @@ fn tray_concerns(farm: Farm) -> List<Concern> {
 }
 
 fn room_concerns(farm: Farm) -> List<Concern> {
+  claim every concern in result { concern is :chilly(_) | :stifling(_) | :no_charcoal(_) }
+
   var found = List<Concern>()
   for at, climate in farm.climates() {
     room = Room.all[at]
@@ -61,6 +75,10 @@ fn room_concerns(farm: Farm) -> List<Concern> {
 }
 
 fn leaf_concerns(farm: Farm) -> List<Concern> {
+  claim every id: TreeId {
+    result.has(:picking_would_drain(id)) == is_picked_too_far(farm, id)
+  }
+
   var found = List<Concern>()
   shortfall = farm.shortfall()
   if shortfall > farm.grove.spare(farm.keep) { found.push(:grove_is_short) }
@@ -76,6 +94,10 @@ fn leaf_concerns(farm: Farm) -> List<Concern> {
   }
 
   for id, tree in farm.grove_after_picking().trees {
+    invariant every each: TreeId {
+      found.has(:picking_would_drain(each)) == (each < id and is_picked_too_far(farm, each))
+    }
+
     if tree.is_draining() and not farm.grove.trees[id].is_draining() {
       found.push(:picking_would_drain(id))
     }

@@ -290,6 +290,8 @@ pub fn Farm.pick_and_feed(edit self) {
     serves_every_tray(old self, @house)
   }
 
+  claim @grove == (old self).grove_after_picking()
+
   _ = @pick(@shortfall(), none) catch _ { 0 }
   @feed_rations()
 }

@@ -23,7 +23,11 @@ pub fn Tree.is_alive(self) -> Bool { @roots > 0 }
 
 pub fn Tree.cover(self) -> Percent { @leaves * 100 / @crown }
 
-pub fn Tree.is_draining(self) -> Bool { @is_alive() and @cover() < draining_below }
+pub fn Tree.is_draining(self) -> Bool {
+  claim result == (@is_alive() and 100 * @leaves < 35 * @crown)
+
+  @is_alive() and @cover() < draining_below
+}
 
 // What can be picked while leaving `keep` percent of a full crown.
 pub fn Tree.spare(self, keep: Percent) -> Leaf { max(@leaves - (@crown * keep).ceil_div(100), 0) }

@@ -6,6 +6,7 @@ import io
 import system
 import ./bounds
 import ./pages
+import ./session
 import ./sitting { Sitting }
 
 // Raise silkworms on a mulberry grove. Type one command on each line, beginning with help.
@@ -19,6 +20,11 @@ Options is cli.Cli { seed as "--seed N", load as "--load NAME" }
 fn main() -> u8 {
   // Nothing that's typed, and no save, may crash the game.
   claim never panics except [bounds.takings_are_too_large, bounds.tally_is_too_large]
+
+  // Once play has begun, it only stops when the game is over or has had its chance to be kept.
+  claim Sitting.respond never called
+    or Sitting.end_input called
+    or last session.Session.is_over returned true
 
   options = cli.read<Options>("silkworms") catch e { return cli.report(e) }
   var current = if options.load is some(name) {

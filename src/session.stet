@@ -184,9 +184,20 @@ fn tend(edit farm: Farm, edit notes: List<Lines>, days: Days) -> Days {
   claim succeeds and farm.seed == (old farm).seed
   claim is_at(after_tending(Position { farm: old farm, notes: old notes }, result), farm, notes)
 
+  // It never goes on into a day of rain's warning or too few leaves, or one with any trouble that
+  // wasn't there when it began.
+  claim before tend_one_day(morning, _) {
+    tend_one_day never called or may_go_on(concerns(old farm), concerns(morning))
+  }
+
   spec start = Position { farm, notes }
   for day in 1..=days {
     invariant is_at(after_tending(start, day - 1), farm, notes)
+    invariant if day == 1 {
+      tend_one_day never called and identical(farm, old farm)
+    } else {
+      may_go_on(concerns(old farm), concerns(farm))
+    }
 
     // A daily trouble is a new one each morning.
     known = concerns(farm).filter(trouble => not trouble.is_daily())
@@ -195,6 +206,12 @@ fn tend(edit farm: Farm, edit notes: List<Lines>, days: Days) -> Days {
   }
 
   days
+}
+
+spec fn may_go_on(seen: [Concern], found: [Concern]) -> Bool {
+  every trouble in found {
+    seen.has(trouble) and trouble is not :rain_is_coming | :grove_is_short | :hands_are_short
+  }
 }
 
 // Each trouble is shown as soon as it begins, by night or by day, so those from before are known.

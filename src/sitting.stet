@@ -67,6 +67,13 @@ pub fn Sitting.respond(edit self, line: Str) -> Lines {
         or (old @has_changed and (now.game.has_quit or command.parse_errand(line) == :whereabouts)))
   }
 
+  // No change of play is overlooked, and quit always sees to the save.
+  claim if command.parse_errand(line) is none and not @game.is_over() {
+    @has_changed == (old @has_changed or @game.steps.size != (old @game).steps.size)
+  }
+
+  claim if command.parse_errand(line) is none and @game.has_quit { Sitting.whereabouts called }
+
   if command.parse_errand(line) is some(errand) {
     return @run(errand) catch trouble { paragraph(trouble.reason) }
   }
@@ -85,6 +92,13 @@ pub fn Sitting.respond(edit self, line: Str) -> Lines {
 pub fn Sitting.end_input(edit self) -> Lines {
   require not @game.is_over()
 
+  // A game that has changed is either found in its save, or kept again.
+  claim if old @has_changed and Sitting.keep_game never called {
+    not @is_unsaved and any save_folder.read(name) returned file { @source == Save { name, file } }
+  }
+
+  claim never uses files except [files.read, Sitting.keep_game]
+
   if not @is_at_risk() { return [] }
   news = @keep_game()
   if @is_unsaved { news + paragraph(not_saved) } else { news }
@@ -95,6 +109,9 @@ fn Sitting.run(edit self, errand: Errand) -> Lines {
   claim (succeeds and errand is :load(_, _)) or identical(@game, old @game)
   claim (succeeds and errand is :load(_, _) | :whereabouts) or identical(self, old self)
   claim if old @is_unsaved and errand is :load(_, false) { fails }
+  claim if old @has_changed and errand is :load(_, false) and succeeds {
+    any save_folder.read(name) returned file { old @source == Save { name, file } }
+  }
 
   // Only save alone keeps the game. No other errand replaces a file without over, or removes one
   // but forget.
@@ -208,6 +225,10 @@ fn Sitting.keep_game(edit self) -> Lines {
 
 // Keeps the game if it has to, and says where it is.
 fn Sitting.whereabouts(edit self) -> Lines {
+  claim if old @has_changed and Sitting.keep_game never called {
+    not @is_unsaved and any save_folder.read(name) returned file { @source == Save { name, file } }
+  }
+
   var news = Lines(), is_saved = @is_saved()
   if @has_changed and not is_saved {
     news = @keep_game()
