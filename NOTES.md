@@ -1,9 +1,10 @@
 # Notes
 
 ## Open questions
-- **Does a spinning worm "fit" on a tray that's exactly full?** It takes no space, so here it fits on
-  any tray that isn't over 100%. If a split has to leave one tray crowded, that tray's spinning worms
-  go to one that isn't. This doesn't make the tray less full, but crowding marks their silk too.
+- **Does a spinning worm "fit" on a tray that's exactly full?** It takes no space, so here it fits
+  on any tray that isn't over 100%. If a split has to leave one tray crowded, that tray's spinning
+  worms go to one that isn't. This doesn't make the tray less full, but crowding marks their silk
+  too.
 
 ## Rules that must always hold
 1. A worm grows only by the leaves that it eats itself, and gets through a molt only by the warmth
@@ -72,11 +73,12 @@ The game's own `guide` gives the numbers for worms, warmth, picking, trees and p
 - `split` uses empty trays in the same room first, and then in the hall. The most crowded tray is
   served first. It leaves the trays equally full, as nearly as whole worms allow, so a tray of small
   worms gets more of them. If that leaves one over 100%, its largest worms that fit go to the
-  emptiest of the others, until it's no longer crowded. `move` is another word for `merge`.
+  emptiest of the others, until it isn't crowded or none fits. `move` is another word for `merge`.
 - `sort` moves the molting worms if others are eating, and otherwise those that are furthest ahead.
 - Warnings are shown each morning, and again after any action that brings on a new one.
-- You're warned of each living tree that today's `tend` would pick from 35% or more to below it. That
-  comes last among the warnings, and is new whenever it names a tree that it didn't just before.
+- You're warned of each living tree that today's `tend` would pick from 35% or more to below it.
+  That comes last among the warnings, and is new whenever it names a tree that it didn't just
+  before.
 - `tend` stops for a hatching, a sale, a death, the season's end or a warning that's new. It
   also stops on every morning that warns of rain tomorrow, that the grove can't spare enough, or
   that you can't pick enough. Typing `tend` on such a morning always does that day.
@@ -92,7 +94,7 @@ The game's own `guide` gives the numbers for worms, warmth, picking, trees and p
 - A game only saves over the file that it last wrote or loaded. If something else has that name by
   then, the game takes a new `game-N` and says so. If the name is free, it takes it back.
 - Of two runs of one `game-N`, the first to change keeps the name. If it takes all of its changes
-  back, it's as if it had made none, and the next to change keeps the name.
+  back, the next to change keeps the name. It still counts as a game that you've changed.
 - A version that changes the rules of rearing or the daily notes may refuse older saves. Any other
   has to load them, except a save with a split that now comes out differently.
 - You're told once that a game can't be saved, and again only if saving has worked in between.

@@ -71,8 +71,8 @@ An *action* is a command that works on the farm without ending the day, such as 
   "more needed" is 0. So does `tend`, if `keep` and the day's limit let you pick what's needed.
 - **Rearranging.** No action but `give` changes the house's worms, in number, age or anything else.
   A tray that has worms can be merged into any other, and they all go there. It can be split onto
-  any empty ones, and the other trays are left alone. A split never leaves a tray over 100% while one
-  of its worms would fit on another of the trays that it was spread over.
+  any empty ones, and the other trays are left alone. A split never leaves a tray over 100% while
+  one of its worms would fit on another of the trays that it was spread over.
 - **Leaves.** Every action adds to the house just what the grove loses, and does nothing else to a
   tree. Picking from a named tree touches no other. Overnight, what's left on the trays is
   lost, and a quarter of the basket wilts.
@@ -102,8 +102,8 @@ An *action* is a command that works on the farm without ending the day, such as 
 - **Saves.** Play only sets off a save if it made a move or took one back, or if it's `quit` in a
   game that you've changed, and never if it won or lost. It writes nothing else. Of the commands
   about saves, only `save` alone keeps the game, and only one that you've changed. Otherwise only
-  `save NAME over` replaces a file, only `forget` removes one, and only a `load` that succeeds changes
-  the game in hand. `save` makes no copy if you give it a name that begins with `game-`.
+  `save NAME over` replaces a file, only `forget` removes one, and only a `load` that succeeds
+  changes the game in hand. `save` makes no copy if you give it a name that begins with `game-`.
 - **Changed games.** If you've changed the game since beginning or loading it, `load` without `over`
   only succeeds if the last try at saving worked, and that file has just been read back the same.
   `save` alone, `quit` and the end of input either find that, or try to keep the game. Which file is

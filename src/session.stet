@@ -176,22 +176,23 @@ fn tend_one_day(edit farm: Farm, edit notes: List<Lines>) -> Night {
   sleep(edit farm, edit notes)
 }
 
-// Does the daily round until there's news, or a trouble that the player hasn't seen. Returns how
-// many days that was.
+// Does the daily round until there's news, or a trouble that the player hasn't seen, which includes
+// any daily one. Returns how many days that was.
 fn tend(edit farm: Farm, edit notes: List<Lines>, days: Days) -> Days {
   require farm.standing == :renting
 
   claim succeeds and farm.seed == (old farm).seed
   claim is_at(after_tending(Position { farm: old farm, notes: old notes }, result), farm, notes)
 
-  // It never goes on into a day of rain's warning or too few leaves, or one with any trouble that
-  // wasn't there when it began.
+  // It never goes on into a day that warns of rain or of too few leaves, or that has any trouble
+  // that wasn't there when it began.
   claim before tend_one_day(morning, _) {
     tend_one_day never called or may_go_on(concerns(old farm), concerns(morning))
   }
 
   spec start = Position { farm, notes }
   for day in 1..=days {
+    // So far it has done just what a replay of that many days would.
     invariant is_at(after_tending(start, day - 1), farm, notes)
     invariant if day == 1 {
       tend_one_day never called and identical(farm, old farm)
@@ -199,7 +200,6 @@ fn tend(edit farm: Farm, edit notes: List<Lines>, days: Days) -> Days {
       may_go_on(concerns(old farm), concerns(farm))
     }
 
-    // A daily trouble is a new one each morning.
     known = concerns(farm).filter(trouble => not trouble.is_daily())
     night = tend_one_day(edit farm, edit notes)
     if has_news(night) or has_new_trouble(farm, known) { return day }

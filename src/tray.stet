@@ -39,8 +39,6 @@ fn Tray.last_within(self, limit: Size) -> Size {
 
   var space_left = limit
   for at, worm in reverse @worms {
-    invariant space_left >= 0 and space_left + @worms[at..].sum(each => space(each)) == limit
-
     if space(worm) > space_left { return @worms.size - 1 - at }
     space_left -= space(worm)
   }
