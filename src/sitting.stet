@@ -106,7 +106,8 @@ pub fn Sitting.end_input(edit self) -> Lines {
 
 fn Sitting.run(edit self, errand: Errand) -> Lines {
   // Only a load that succeeds changes the game in hand, and only over drops unsaved changes.
-  claim (succeeds and errand is :load(_, _)) or identical(@game, old @game)
+  claim (succeeds and errand is :load(_, _))
+    or (identical(@game, old @game) and @has_changed == old @has_changed)
   claim (succeeds and errand is :load(_, _) | :whereabouts) or identical(self, old self)
   claim if old @is_unsaved and errand is :load(_, false) { fails }
   claim if old @has_changed and errand is :load(_, false) and succeeds {
