@@ -1,11 +1,5 @@
 # Notes
 
-## Open questions
-- **Does a spinning worm "fit" on a tray that's exactly full?** It takes no space, so here it fits
-  on any tray that isn't over 100%. If a split has to leave one tray crowded, that tray's spinning
-  worms go to one that isn't. This doesn't make the tray less full, but crowding marks their silk
-  too.
-
 ## Rules that must always hold
 1. A worm grows only by the leaves that it eats itself, and gets through a molt only by the warmth
    of its own room. The calendar alone does nothing for it.
@@ -74,6 +68,8 @@ The game's own `guide` gives the numbers for worms, warmth, picking, trees and p
   served first. It leaves the trays equally full, as nearly as whole worms allow, so a tray of small
   worms gets more of them. If that leaves one over 100%, its largest worms that fit go to the
   emptiest of the others, until it isn't crowded or none fits. `move` is another word for `merge`.
+- A spinning worm takes no space, so it fits on any tray that isn't over 100%. A split moves it off
+  a tray that has to stay crowded, since crowding marks its silk too.
 - `sort` moves the molting worms if others are eating, and otherwise those that are furthest ahead.
 - Warnings are shown each morning, and again after any action that brings on a new one.
 - You're warned of each living tree that today's `tend` would pick from 35% or more to below it.
