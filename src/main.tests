@@ -673,3 +673,32 @@ test "whatever becomes of its save, a game that has changed is only dropped by o
     expect is_at_risk or files() == before
   })
 }
+
+test "a keeper who buys the house is shown the ledger, and the save stays on the last morning"
+    with scenarios {
+  set_time_limit(120s)
+  year = "; hatch 2; hatch 2 2 jun; hatch 2 5 jul; hatch 2 15 aug" + "; split; tend 1".repeat(153)
+  with_game(() => {
+    expect play("--seed 3", "warm nursery 25; warm hall 25; keep 35" + year.repeat(3)).ends_with("""
+      The season is over. The landlord walks the grove, puts its health at 100%, and
+      counts your 54,204 coppers. He takes 50,000 and hands you the keys. The house is
+      yours!
+
+        Batch  Year   Hatch   Eggs  Died  Given   Fine   Fair   Poor  Sold for
+            1     1   2 May  2,000     0      0  2,000      0      0    10,000
+            2     1   2 Jun  2,000     0      0  2,000      0      0    10,000
+            3     1   5 Jul  2,000    40      0      0    366  1,594     2,692
+            4     1  15 Aug  2,000     0      0      0  1,049    951     4,098
+            5     2   2 May  2,000     0      0  2,000      0      0    10,000
+            6     2   2 Jun  2,000     0      0  1,920     80      0     9,840
+            7     2   5 Jul  2,000   100      0      0      0  1,900     1,900
+            8     2  15 Aug  2,000     0      0      0      0  2,000     2,000
+            9     3   2 May  2,000     0      0  2,000      0      0    10,000
+           10     3   2 Jun  2,000     0      0  1,683    317      0     9,366
+           11     3   5 Jul  2,000     0      0      0    415  1,585     2,830
+           12     3  15 Aug  2,000     0      0    732  1,268      0     7,464
+
+      """)
+    expect listed_saves().last() == "game-1  30 Sep     3  54,204     3"
+  })
+}

@@ -557,8 +557,7 @@ test "tend only picks a tree below 35% after a warning, which names no other tre
 }
 
 test "a split leaves no tray crowded when one worm lags behind the rest" {
-  var game = hatched_game(1)
-  _ = game.say("tend 18; pick; feed a 631.55g; next")
+  var game = straggler_game()
   worms = game.farm.house.trays[0].worms
   expect (worms.count(worm => worm.is_molting()), worms.count(worm => worm.is_feeding()))
     == (999, 1)
@@ -566,4 +565,141 @@ test "a split leaves no tray crowded when one worm lags behind the rest" {
   expect game.headcounts() == [500, 500]
   expect game.farm.house.trays[..2].map(tray => tray.crowding()) == [100, 100]
   expect game.tend_until_sale() == 4_880
+}
+
+test "the plan says when there's nothing to plan for" {
+  var game = Session.new(3)
+  expect game.say("plan") == "There's nothing to feed, and there are no eggs on order."
+}
+
+test "setting a stove says what it will do, and the page lists those that are set" {
+  var game = Session.new(3)
+  expect game.say("warm hall 25") == "The hall will be kept at 25° whenever it has worms in it."
+  expect game.say("hatch 1; warm nursery 25; next")
+    .contains("\nStoves   nursery 25° (12 today), hall 25° (unlit)\n")
+  expect game.say("warm nursery 32") == """
+    The nursery is at 32° today, for 33 coppers of charcoal.
+    ! The nursery is too hot for worms. The cellar is the coolest room.
+    """
+  expect game.say("warm nursery off") == "The nursery stove is off."
+}
+
+test "picking from one tree says why it fell short" {
+  var game = Session.new(3)
+  expect game.say("pick 9kg from 8") == """
+    You pick 7.3 kg, leaving tree 8 at 0%. The basket holds 7.3 kg. There was no
+    more to take.
+    ! Trees living off their roots: 8. Let them rest.
+    """
+  expect game.say("pick 1g from 8") == "Tree 8 is bare."
+  expect game.say("pick 30kg from 1") == """
+    You pick 12.8 kg, leaving tree 1 at 20%. The basket holds 20.0 kg. That's all
+    that you can pick today.
+    ! Trees living off their roots: 1 8. Let them rest.
+    """
+}
+
+// It's 21 May, and tray A has 999 molting worms and one that's still eating.
+fn straggler_game() -> Session {
+  var game = hatched_game(1)
+  _ = game.say("tend 18; pick; feed a 631.55g; next")
+  game
+}
+
+test "the notes tell of a mixed tray, and of the molting worms that its leaves smothered" {
+  var game = straggler_game()
+  expect game.say("tend 1").lines()[..3] == [
+    "21 May  15° dry   A mixed; ate 1 g. Trees 154.2 kg.",
+    "        - Molting under fresh leaves: 999 in A.",
+    "",
+  ]
+}
+
+test "sort and merge show the trays, and give doesn't" {
+  var game = straggler_game()
+  _ = game.say("tend 1; undo")
+  expect game.say("sort a") == """
+    You sort tray A, lifting the odd ones into B, in the nursery.
+      Tray           Worms  Doing           Days  Silk  Full  Ration  Laid
+      A     nursery      1  eating (4th)      19  fine    1%     1 g
+      B     nursery    999  molting to 5th    19  fine  200%     0 g
+    ! Crowded: B. Type split to spread them out.
+    """
+  expect game.say("merge b cellar") == """
+    You tip tray B into K, in the cellar.
+      Tray           Worms  Doing           Days  Silk  Full  Ration  Laid
+      A     nursery      1  eating (4th)      19  fine    1%     1 g
+      K     cellar     999  molting to 5th    19  fine  200%     0 g
+    ! Crowded: K. Type split to spread them out.
+    ! The cellar is too cold for worms. Try: warm cellar 25
+    """
+  expect game.say("give k") == "A neighbor carries off 999 worms."
+}
+
+test "with no empty tray, split alone shows the trays, and naming one is refused" {
+  var game = Session.new(3)
+  _ = game.say("hatch 9; hatch 1; warm nursery 25; next; tend 3; split b c d e f g h i j k l")
+  expect game.say("split") == """
+    There's no empty tray left for A.
+      Tray           Worms  Doing           Days  Silk  Full  Ration  Laid
+      A     nursery  9,000  molting to 2nd     3  fine  113%     0 g
+      B     nursery     91  molting to 2nd     3  fine    2%     0 g
+      C     hall        90  molting to 2nd     3  fine    2%     0 g
+      D     hall        91  molting to 2nd     3  fine    2%     0 g
+      E     hall        91  molting to 2nd     3  fine    2%     0 g
+      F     hall        91  molting to 2nd     3  fine    2%     0 g
+      G     hall        91  molting to 2nd     3  fine    2%     0 g
+      H     hall        91  molting to 2nd     3  fine    2%     0 g
+      I     loft        91  molting to 2nd     3  fine    2%     0 g
+      J     loft        91  molting to 2nd     3  fine    2%     0 g
+      K     cellar      91  molting to 2nd     3  fine    2%     0 g
+      L     cellar      91  molting to 2nd     3  fine    2%     0 g
+    """
+  expect game.say("split a") == "There's no empty tray to put them in."
+}
+
+test "a short grove is warned of before a short day's picking" {
+  var game = big_game()
+  expect game.say("keep 50") == """
+    Keeping 50% on each tree, the grove can spare 0 g.
+    ! The worms need 18.0 kg more, and the grove can spare only 0 g if you keep 50%
+      on each tree. The roots can bear: keep 35
+    ! The worms need 18.0 kg more, and you can pick only 8.0 kg today. Cooler worms
+      want less.
+    """
+}
+
+test "on the season's last night, unfinished worms are given away and the rent is paid" {
+  var game = Session.new(3)
+  _ = game.say("hatch 2; warm nursery 25; warm hall 25;" + "tend; split;".repeat(7))
+  _ = game.say("hatch 1 29 sep; tend 153")
+  expect game.say("next").contains("\nWeather  21° dry today, the season's last day\n")
+  expect game.say("next").starts_with("""
+    30 Sep  21° dry   A eating (1st). Trees 199.0 kg.
+            - Not all had their fill: A 0%.
+    Batch 2 is over, without a single cocoon.
+
+    The season is over. You give away 1,000 worms that didn't finish. The landlord
+    walks the grove, puts its health at 100%, and counts your 10,810 coppers. He
+    takes 8,000 in rent, and says that the house is still for sale, at 50,000, to
+    anyone who has the grove at 60%. Winter passes.
+
+    == 1 May, year 2: 2,810 coppers ==
+    """)
+}
+
+test "tending stops for each tree's death, and a keeper who kills half of them is turned out" {
+  strip = "pick 20kg from 8; pick 20kg from 7; next; pick 20kg from 6; next; pick 20kg from 5"
+  dead = "has spent its roots, and is dead."
+  var game = Session.new(3)
+  _ = game.say("{strip}; tend 50; {strip}")
+  expect game.say("tend 153").contains("\nTree 7 {dead}\nTree 8 {dead}\n\n== 19 Jul, year 1")
+  expect game.say("tend 153").contains("\nTree 6 {dead}\n\n== 21 Jul, year 1")
+  expect game.say("tend 153").contains("\nTree 5 {dead}\n\n== 22 Jul, year 1")
+  expect game.say("tend 153").ends_with("""
+    The season is over. The landlord walks the grove, puts its health at 50%, and
+    counts your 3,000 coppers. Half of his trees are dead. He turns you out.
+
+    The ledger is blank. Try: hatch 2
+    """)
 }
