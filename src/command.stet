@@ -39,11 +39,11 @@ pub type Command =
   | guide
   | quit
 
-// A command about saves. Its names haven't been checked yet.
+// A command about saves. Its names haven't been checked yet, and each Bool is the word `over`.
 pub type Errand =
-  | whereabouts
-  | save(name: Text, is_over: Bool)
-  | load(name: Text, is_over: Bool)
+  | save_alone
+  | save(name: Text, may_replace: Bool)
+  | load(name: Text, may_drop_changes: Bool)
   | list
   | forget(name: Text)
 
@@ -82,7 +82,7 @@ pub table Verb | usage: Str                | summary: Str {
 pub fn parse_errand(line: Str) -> Errand? {
   lower = line.lower_ascii()
   match lower.words().list() {
-    ["save"] => :whereabouts
+    ["save"] => :save_alone
     ["save", name] => :save(name, false)
     ["save", name, "over"] => :save(name, true)
     ["load", name] => :load(name, false)

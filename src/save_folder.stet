@@ -79,10 +79,10 @@ fn create(folder: io.Folder, name: SaveName, file: [u8]) -> Bool {
   true
 }
 
-// Returns false if the name is taken, unless `is_over`.
-pub fn keep_copy(name: SaveName, file: [u8], is_over: Bool) -> Bool {
+// Returns false if the name is taken, unless `may_replace`.
+pub fn keep_copy(name: SaveName, file: [u8], may_replace: Bool) -> Bool {
   folder = io.Folder.open_or_create(folder_path)
-  if not is_over { return create(folder, name, file) }
+  if not may_replace { return create(folder, name, file) }
   folder.save(file_name(name), file)
   true
 }

@@ -10,13 +10,18 @@ import ./save_name { SaveName }
 import ./session { Session }
 import ./wording { Lines, columns, paragraph }
 
+// How the last try at keeping the game went. A change brings on a try unless it ends the game, so
+// `unchanged` means that it's just as it was begun or loaded. The player has been told of a
+// failure.
+type Keeping = unchanged | worked | failed
+
 pub type Sitting {
   pub readonly game: Session,
-  source: Save? = none,       // what the game was last saved as, or loaded from
-  has_changed: Bool = false,  // since it was begun or loaded
-  is_unsaved: Bool = false,   // The last try at keeping it failed, and the player has been told.
+  source: Save? = none,  // what the game was last saved as, or loaded from
+  keeping: Keeping = :unchanged,
 }
-  claim @has_changed or not @is_unsaved
+
+spec fn Sitting.has_changed(self) -> Bool { @keeping != :unchanged }
 
 // Why a save couldn't be used, in words for the player.
 pub data Trouble { reason: Text }
@@ -64,15 +69,18 @@ pub fn Sitting.respond(edit self, line: Str) -> Lines {
   claim before Sitting.keep_game(now) {
     now.game.farm.standing == :renting
       and (now.game.steps.size != (old @game).steps.size
-        or (old @has_changed and (now.game.has_quit or command.parse_errand(line) == :whereabouts)))
+        or ((old self).has_changed()
+          and (now.game.has_quit or command.parse_errand(line) == :save_alone)))
   }
 
   // No change of play is overlooked, and quit always sees to the save.
   claim if command.parse_errand(line) is none and not @game.is_over() {
-    @has_changed == (old @has_changed or @game.steps.size != (old @game).steps.size)
+    @has_changed() == ((old self).has_changed() or @game.steps.size != (old @game).steps.size)
   }
 
-  claim if command.parse_errand(line) is none and @game.has_quit { Sitting.whereabouts called }
+  claim if command.parse_errand(line) is none and @game.has_quit {
+    Sitting.keep_and_say_where called
+  }
 
   if command.parse_errand(line) is some(errand) {
     return @run(errand) catch trouble { paragraph(trouble.reason) }
@@ -80,44 +88,44 @@ pub fn Sitting.respond(edit self, line: Str) -> Lines {
 
   steps_before = @game.steps.size
   reply = @game.respond(line)
-  if @game.has_quit { return reply + @whereabouts() }
+  if @game.has_quit { return reply + @keep_and_say_where() }
 
   // The line that wins or loses isn't saved, so that the ending can be tried again.
   if @game.steps.size == steps_before or @game.is_over() { return reply }
-  @has_changed = true
   reply + @keep_game()
 }
 
-// Keeps the game if it has to, now that no more lines will come.
+// Keeps the game if it's at risk, now that no more lines will come.
 pub fn Sitting.end_input(edit self) -> Lines {
   require not @game.is_over()
 
   // A game that has changed is either found in its save, or kept again.
-  claim if old @has_changed and Sitting.keep_game never called {
-    not @is_unsaved and any save_folder.read(name) returned file { @source == Save { name, file } }
+  claim if (old self).has_changed() and Sitting.keep_game never called {
+    @keeping == :worked
+      and any save_folder.read(name) returned file { @source == Save { name, file } }
   }
 
+  claim before Sitting.keep_game(now) { now.has_changed() }
   claim never uses files except [files.read, Sitting.keep_game]
 
-  if not @is_at_risk() { return [] }
-  news = @keep_game()
-  if @is_unsaved { news + paragraph(not_saved) } else { news }
+  news = @keep_if_at_risk()
+  if @keeping == :failed { news + paragraph(not_saved) } else { news }
 }
 
 fn Sitting.run(edit self, errand: Errand) -> Lines {
   // Only a load that succeeds changes the game in hand, and only over drops unsaved changes.
   claim (succeeds and errand is :load(_, _))
-    or (identical(@game, old @game) and @has_changed == old @has_changed)
-  claim (succeeds and errand is :load(_, _) | :whereabouts) or identical(self, old self)
-  claim if old @is_unsaved and errand is :load(_, false) { fails }
-  claim if old @has_changed and errand is :load(_, false) and succeeds {
+    or (identical(@game, old @game) and @has_changed() == (old self).has_changed())
+  claim (succeeds and errand is :load(_, _) | :save_alone) or identical(self, old self)
+  claim if old @keeping == :failed and errand is :load(_, false) { fails }
+  claim if (old self).has_changed() and errand is :load(_, false) and succeeds {
     any save_folder.read(name) returned file { old @source == Save { name, file } }
   }
 
   // Only save alone keeps the game. No other errand replaces a file without over, or removes one
   // but forget.
   claim before Sitting.keep_game(now) {
-    errand is :whereabouts and old @has_changed and identical(now, old self)
+    errand is :save_alone and (old self).has_changed() and identical(now, old self)
   }
 
   claim before io.Folder.save(_, _, _, _, _) { errand is :save(_, true) }
@@ -133,11 +141,11 @@ fn Sitting.run(edit self, errand: Errand) -> Lines {
   ]
 
   match errand {
-    :whereabouts => @whereabouts()
-    :save(word, is_over) => @keep_copy(read_name(word), is_over)
-    :load(word, is_over) => {
+    :save_alone => @keep_and_say_where()
+    :save(word, may_replace) => @keep_copy(read_name(word), may_replace)
+    :load(word, may_drop_changes) => {
       name = read_name(word)
-      if not is_over and @is_at_risk() {
+      if not may_drop_changes and @is_at_risk() {
         fail Trouble {
           reason: "This game has changes that weren't saved. To drop them: load {name.text} over",
         }
@@ -151,7 +159,7 @@ fn Sitting.run(edit self, errand: Errand) -> Lines {
   }
 }
 
-fn Sitting.keep_copy(self, name: SaveName, is_over: Bool) -> Lines {
+fn Sitting.keep_copy(self, name: SaveName, may_replace: Bool) -> Lines {
   claim before save_folder.keep_copy(target, _, _) { not target.text.starts_with("game-") }
 
   if name.is_reserved() {
@@ -159,7 +167,7 @@ fn Sitting.keep_copy(self, name: SaveName, is_over: Bool) -> Lines {
   }
 
   is_kept = attempt("No copy was made", () => {
-    save_folder.keep_copy(name, save_file.encode(@game), is_over)
+    save_folder.keep_copy(name, save_file.encode(@game), may_replace)
   })
 
   if not is_kept {
@@ -199,41 +207,20 @@ fn Sitting.own_save(self) -> Save? {
   if @source is some(save) and save.name.number() is not none { save } else { none }
 }
 
-// Returns what the player has to be told, which is usually nothing.
-fn Sitting.keep_game(edit self) -> Lines {
-  require @has_changed
+const not_saved = "This game isn't saved."
 
-  own = @own_save()
-  saved = attempt("The game can't be saved, but you can play on", () => {
-    file = save_file.encode(@game)
-    Save { name: save_folder.keep_game(own, file, is_retry: @is_unsaved), file }
-  }) catch trouble {
-    if @is_unsaved { return [] }
-    @is_unsaved = true
-    return paragraph(trouble.reason)
+// Answers `quit`, and `save` alone.
+fn Sitting.keep_and_say_where(edit self) -> Lines {
+  claim if (old self).has_changed() and Sitting.keep_game never called {
+    @keeping == :worked
+      and any save_folder.read(name) returned file { @source == Save { name, file } }
   }
 
-  @source = saved
-  @is_unsaved = false
-  if own is some(previous) and previous.name != saved.name {
-    return paragraph(
-      "Something else has changed {previous.name.text}, so this game is now {saved.name.text}."
-    )
-  }
-
-  []
-}
-
-// Keeps the game if it has to, and says where it is.
-fn Sitting.whereabouts(edit self) -> Lines {
-  claim if old @has_changed and Sitting.keep_game never called {
-    not @is_unsaved and any save_folder.read(name) returned file { @source == Save { name, file } }
-  }
-
-  var news = Lines(), is_saved = @is_saved()
-  if @has_changed and not is_saved {
-    news = @keep_game()
-    is_saved = not @is_unsaved
+  news = @keep_if_at_risk()
+  is_saved = match @keeping {
+    :unchanged => @is_source_intact()
+    :worked => true  // It has just been found in its save, or written there.
+    :failed => false
   }
 
   if is_saved and @source is some(save) {
@@ -242,20 +229,49 @@ fn Sitting.whereabouts(edit self) -> Lines {
   }
 
   // A game that was taken back to its first morning has no steps, but that's not why it's unsaved.
-  has_begun = not @game.steps.is_empty() or @has_changed or @own_save() is not none
+  has_begun = not @game.steps.is_empty() or @keeping != :unchanged or @own_save() is not none
   news + paragraph(if has_begun { not_saved } else { "This game isn't saved, as it hasn't begun." })
 }
 
-const not_saved = "This game isn't saved."
-
-// True if this run has the only copy of some play.
-fn Sitting.is_at_risk(self) -> Bool { @has_changed and not @is_saved() }
-
-// This looks at the file, since another run may have replaced or forgotten it.
-fn Sitting.is_saved(self) -> Bool {
-  not @is_unsaved and @source is some(save) and is_intact(save)
+fn Sitting.keep_if_at_risk(edit self) -> Lines {
+  if @is_at_risk() { @keep_game() } else { [] }
 }
 
-fn is_intact(save: Save) -> Bool {
+// True if this run has the only copy of some play.
+fn Sitting.is_at_risk(self) -> Bool {
+  match @keeping {
+    :unchanged => false
+    :worked => not @is_source_intact()
+    :failed => true
+  }
+}
+
+// This looks at the file, since another run may have replaced or forgotten it.
+fn Sitting.is_source_intact(self) -> Bool {
+  save = @source else return false
   (save_folder.read(save.name) == save.file) catch _ { false }
+}
+
+// Writes the game to its own save. Returns what the player has to be told, which is usually
+// nothing.
+fn Sitting.keep_game(edit self) -> Lines {
+  own = @own_save()
+  is_retry = @keeping == :failed
+  saved = attempt("The game can't be saved, but you can play on", () => {
+    file = save_file.encode(@game)
+    Save { name: save_folder.keep_game(own, file, is_retry), file }
+  }) catch trouble {
+    @keeping = :failed
+    return if is_retry { [] } else { paragraph(trouble.reason) }
+  }
+
+  @source = saved
+  @keeping = :worked
+  if own is some(previous) and previous.name != saved.name {
+    return paragraph(
+      "Something else has changed {previous.name.text}, so this game is now {saved.name.text}."
+    )
+  }
+
+  []
 }
