@@ -111,15 +111,31 @@ fn Session.obey(edit self, parsed: Command) -> Lines {
   // A line that passes any days is one step, however many they are.
   claim if parsed is :next | :tend(_) { succeeds and @steps.size == (old @steps).size + 1 }
 
+  // `undo` takes off the last step. Any other line adds one just if it changes the farm or notes.
+  claim @farm.seed == (old @farm).seed
+  claim if parsed == :undo {
+    fails == (old @steps).is_empty()
+      and (fails or (@steps == (old @steps)[..(old @steps).size - 1] and not @has_quit))
+  } else {
+    (@steps == old @steps and identical(@farm, old @farm) and @diary == old @diary)
+      or (@steps.size == (old @steps).size + 1
+        and @steps[..@steps.size - 1] == old @steps
+        and (@farm != old @farm or @diary != old @diary))
+  }
+
   match parsed {
     :act(action) => {
-      known = concerns(@farm)
+      earlier = concerns(@farm)
       before = copy @farm
       reply = actions.perform(edit @farm, action)
 
       // `==` overlooks a Map's order, and a line that isn't recorded mustn't change even that.
       if @farm != before { @steps.push(:act(action)) } else { @farm = before }
-      if has_new_trouble(@farm, known) { reply + concern.warnings(@farm) } else { reply }
+      if has_new_concern(concerns(@farm), earlier) {
+        reply + concern.warnings(@farm)
+      } else {
+        reply
+      }
     }
     :next => {
       _ = sleep(edit @farm, edit @diary)
@@ -176,15 +192,14 @@ fn tend_one_day(edit farm: Farm, edit notes: List<Lines>) -> Night {
   sleep(edit farm, edit notes)
 }
 
-// Does the daily round until there's news, or a trouble that the player hasn't seen, which includes
-// any daily one. Returns how many days that was.
+// Does the daily round until the days are up or `stops_tending` says so. Returns how many passed.
 fn tend(edit farm: Farm, edit notes: List<Lines>, days: Days) -> Days {
   require farm.standing == :renting
 
-  claim succeeds and farm.seed == (old farm).seed
+  claim succeeds and farm.seed == (old farm).seed and notes.size == (old notes).size + result
   claim is_at(after_tending(Position { farm: old farm, notes: old notes }, result), farm, notes)
 
-  // It never goes on into a day that warns of rain or of too few leaves, or that has any trouble
+  // It never goes on into a day that warns of rain or of too few leaves, or that has any concern
   // that wasn't there when it began.
   claim before tend_one_day(morning, _) {
     tend_one_day never called or may_go_on(concerns(old farm), concerns(morning))
@@ -200,23 +215,32 @@ fn tend(edit farm: Farm, edit notes: List<Lines>, days: Days) -> Days {
       may_go_on(concerns(old farm), concerns(farm))
     }
 
-    known = concerns(farm).filter(trouble => not trouble.is_daily())
+    earlier = concerns(farm)
     night = tend_one_day(edit farm, edit notes)
-    if has_news(night) or has_new_trouble(farm, known) { return day }
+    if stops_tending(night, farm, earlier) { return day }
   }
 
   days
 }
 
 spec fn may_go_on(seen: [Concern], found: [Concern]) -> Bool {
-  every trouble in found {
-    seen.has(trouble) and trouble is not :rain_is_coming | :grove_is_short | :hands_are_short
+  every each in found {
+    seen.has(each) and each is not :rain_is_coming | :grove_is_short | :hands_are_short
   }
 }
 
-// Each trouble is shown as soon as it begins, by night or by day, so those from before are known.
-fn has_new_trouble(farm: Farm, known: [Concern]) -> Bool {
-  concerns(farm).any(trouble => not known.has(trouble))
+// `tend` stops for the night's news, for any daily concern in the morning, and for any other that
+// wasn't among the `earlier` ones, from the day before.
+fn stops_tending(night: Night, morning: Farm, earlier: [Concern]) -> Bool {
+  if has_news(night) { return true }
+  found = concerns(morning)
+  found.any(each => each.is_daily()) or has_new_concern(found, earlier)
+}
+
+// A concern is shown as soon as it begins, by night or by day, so the player has seen the earlier
+// ones.
+fn has_new_concern(found: [Concern], earlier: [Concern]) -> Bool {
+  found.any(each => not earlier.has(each))
 }
 
 fn has_news(night: Night) -> Bool {

@@ -108,7 +108,8 @@ fn Move.command(self, today: Int) -> Command {
   }
 }
 
-// `tend` doesn't stop for a trouble that was there when it began, so each must have been shown.
+// Apart from the daily ones, `tend` doesn't stop for a concern that was there when it began, so
+// each must have been shown.
 test "no trouble begins without a warning" (seed: u64, moves: List<Move>) {
   set_time_limit(120s)
   var game = Session.new(seed)
