@@ -1,4 +1,4 @@
-// The troubles that a keeper would notice in the morning, and what can be done about each.
+// What a keeper would be concerned about in the morning, and the warning that's given for each.
 import ./calendar { last_day }
 import ./farm { Farm, wet_day_picking }
 import ./grove { TreeId, draining_below, tree_count }
@@ -20,7 +20,7 @@ pub type Concern =
   | draining(TreeId)
   | picking_would_drain(TreeId)
 
-// True of a trouble that's about one day, so that having seen yesterday's says nothing of today's.
+// True of a concern that's about one day, so that having seen yesterday's says nothing of today's.
 pub table Concern.is_daily(self) -> Bool {
   :grove_is_short or :hands_are_short or :rain_is_coming => true
   :crowded(_) or :out_of_step(_) or :hungry(_)           => false
@@ -118,7 +118,7 @@ fn need_tomorrow(farm: Farm) -> Leaf {
   all_trays().sum(id => ahead.ration(id))
 }
 
-// Trays or trees that have the same trouble share one warning.
+// Trays or trees that have the same concern share one warning.
 pub fn warnings(farm: Farm) -> Lines {
   found = concerns(farm)
   var texts = List<Text>()
@@ -160,20 +160,20 @@ fn keep_hint(farm: Farm) -> Text {
   if farm.keep > draining_below { " The roots can bear: keep {draining_below}" } else { "" }
 }
 
-fn trays_with(found: [Concern], trouble: fn(TrayId) -> Concern) -> Text {
-  letters(all_trays().filter(id => found.has(trouble(id))))
+fn trays_with(found: [Concern], concern_for: fn(TrayId) -> Concern) -> Text {
+  letters(all_trays().filter(id => found.has(concern_for(id))))
 }
 
-fn trees_with(found: [Concern], trouble: fn(TreeId) -> Concern) -> Text {
+fn trees_with(found: [Concern], concern_for: fn(TreeId) -> Concern) -> Text {
   var numbers = List<Text>()
   for id in 0..tree_count {
-    if found.has(trouble(id)) { numbers.push("{id + 1}") }
+    if found.has(concern_for(id)) { numbers.push("{id + 1}") }
   }
 
   numbers.join(" ")
 }
 
-test "a new farm has no troubles" (seed: u64) { expect concerns(Farm.new(seed)) == [] }
+test "a new farm has no concerns" (seed: u64) { expect concerns(Farm.new(seed)) == [] }
 
 test "a cold room matters only once it has worms in it" {
   var farm = Farm.new(1)
@@ -185,7 +185,7 @@ test "a cold room matters only once it has worms in it" {
   expect concerns(farm) == []
 }
 
-test "trees with the same trouble share a warning" {
+test "trees with the same concern share a warning" {
   var farm = Farm.new(1)
   for id in [6, 7] { _ = farm.pick(4_000_000, id) }
   expect warnings(farm) == ["! Trees living off their roots: 7 8. Let them rest."]

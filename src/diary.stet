@@ -1,4 +1,5 @@
-// The daily notes: a line for the trays and the trees, and one for each thing that happened.
+// Writes the diary, which the player knows as the daily notes. A day's entry has a line for the
+// trays and the trees, and one for each thing that happened.
 import ./batch { Batch }
 import ./calendar { date_text }
 import ./farm {
@@ -23,7 +24,7 @@ pub fn entry(evening: Farm, night: Night, morning: Farm) -> Lines {
     lines = hanging(label, of_trays) + hanging(" ".repeat(label.char_count()), of_trees)
   }
 
-  for trouble in troubles(night.trays) { lines += hanging("        - ", trouble) }
+  for mishap in mishaps(night.trays) { lines += hanging("        - ", mishap) }
   for event in night.events { lines += news(event, morning) }
   lines
 }
@@ -52,23 +53,23 @@ fn trees(farm: Farm, night: Night) -> Text {
   if night.picked == 0 { "Trees {left}." } else { "Picked {weight(night.picked)}, left {left}." }
 }
 
-fn troubles(notes: [TrayNote]) -> List<Text> {
+fn mishaps(tray_notes: [TrayNote]) -> List<Text> {
   var found = List<Text>()
-  underfed = notes.filter(note => note.eaten < note.appetite)
+  underfed = tray_notes.filter(note => note.eaten < note.appetite)
   if not underfed.is_empty() {
     shares = underfed.map(note => "{letter(note.tray)} {100 * note.eaten / note.appetite}%")
     found.push("Not all had their fill: {shares.join(", ")}.")
   }
 
   for (what, counts) in [
-    ("Molting under fresh leaves", notes.map(note => note.smothered)),
-    ("Starved to death", notes.map(note => dead(note, :starved))),
-    ("Sickened and died", notes.map(note => dead(note, :sickened))),
+    ("Molting under fresh leaves", tray_notes.map(note => note.smothered)),
+    ("Starved to death", tray_notes.map(note => dead(note, :starved))),
+    ("Sickened and died", tray_notes.map(note => dead(note, :sickened))),
   ] {
     var places = List<Text>()
     for at, count in counts {
       if count > 0 {
-        places.push("{count.with_commas()} in {letter(notes[at].tray)}")
+        places.push("{count.with_commas()} in {letter(tray_notes[at].tray)}")
       }
     }
 

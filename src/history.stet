@@ -14,10 +14,10 @@ pub fn undo_leaves_no_trace(before: Session, parsed: Command) -> ProofOnly<Bool>
   proof_only(identical(game, before))
 }
 
-data Position { farm: Farm, notes: List<Lines> }
+data Position { farm: Farm, diary: List<Lines> }
 
-spec fn is_at(position: Position?, farm: Farm, notes: [Lines]) -> Bool {
-  position is some(found) and identical(found.farm, farm) and found.notes == notes
+spec fn is_at(position: Position?, farm: Farm, diary: [Lines]) -> Bool {
+  position is some(found) and identical(found.farm, farm) and found.diary == diary
 }
 
 spec fn is_going(position: Position?) -> Bool {
@@ -26,7 +26,7 @@ spec fn is_going(position: Position?) -> Bool {
 
 // This is none if a step is refused, or goes on past the game's end.
 spec fn played(seed: u64, steps: [Step]) -> Position? {
-  last = steps.last() else return Position { farm: Farm.new(seed), notes: [] }
+  last = steps.last() else return Position { farm: Farm.new(seed), diary: [] }
   before = try played(seed, steps[..steps.size - 1])
   if before.farm.standing == :renting { after_step(before, last) } else { none }
 }
@@ -49,14 +49,14 @@ spec fn after_tending(start: Position, days: Int) -> Position? {
 fn after_action(start: Position, action: Action) -> Position? {
   var farm = start.farm
   _ = actions.carry_out(edit farm, action) catch _ { return none }
-  Position { farm, notes: start.notes }
+  Position { farm, diary: start.diary }
 }
 
 fn after_night(start: Position, is_tended: Bool) -> Position? {
   if start.farm.standing != :renting { return none }
-  var farm = start.farm, notes = start.notes
-  _ = if is_tended { tend_one_day(edit farm, edit notes) } else { sleep(edit farm, edit notes) }
-  Position { farm, notes }
+  var farm = start.farm, diary = start.diary
+  _ = if is_tended { tend_one_day(edit farm, edit diary) } else { sleep(edit farm, edit diary) }
+  Position { farm, diary }
 }
 
 // A game that is still going was going after each of its steps.

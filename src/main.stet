@@ -28,8 +28,8 @@ fn main() -> u8 {
 
   options = cli.read<Options>("silkworms") catch e { return cli.report(e) }
   var current = if options.load is some(name) {
-    Sitting.load(name) catch trouble {
-      return io.report(1, "silkworms: {system.unquoted_line(trouble.reason)}")
+    Sitting.load(name) catch problem {
+      return io.report(1, "silkworms: {system.unquoted_line(problem.reason)}")
     }
   } else {
     Sitting.new(options.seed else u64(Random.below(1_000_000)))

@@ -587,14 +587,14 @@ test "a game that's lost isn't kept, even if its save has gone" with scenarios {
   })
 }
 
-type Mishap = forgotten | played_on | emptied | folder_in_its_place
-type Turn = change | change_on_full_disk | mishap(Mishap) | save | load | load_over
+type Meddling = forgotten | played_on | emptied | folder_in_its_place
+type Turn = change | change_on_full_disk | meddling(Meddling) | save | load | load_over
 
 fn game_names() -> List<Text> {
   saved_names().filter(name => name.starts_with("game-") and not name.contains("/"))
 }
 
-fn Mishap.befall(self, name: Str) {
+fn Meddling.befall(self, name: Str) {
   match self {
     :forgotten => _ = play("", "forget {name}")
     :played_on => _ = play("", "load {name}; next")
@@ -641,8 +641,8 @@ test "whatever becomes of its save, a game that has changed is only dropped by o
           set_disk_fault(:ok)
           (has_changed, is_at_risk) = (true, true)
         }
-        :mishap(mishap) => {
-          for name in game_names() { mishap.befall(name) }
+        :meddling(meddling) => {
+          for name in game_names() { meddling.befall(name) }
           is_at_risk = has_changed
         }
         :save => {

@@ -3,8 +3,8 @@ part history
 
 import ./actions
 import ./command { Action, Command, Days }
-import ./concern { Concern, concerns }
-import ./diary
+import ./concern { Concern, concerns, warnings }
+import ./diary { entry }
 import ./farm { Farm, Night, Refusal }
 import ./manual
 import ./pages
@@ -24,7 +24,7 @@ pub type Session {
   pub readonly steps: List<Step> = [],   // every change that hasn't been taken back
   pub readonly has_quit: Bool = false,
 }
-  // The seed and the steps decide all of the farm and the notes.
+  // The seed and the steps decide all of the farm and the diary.
   claim is_at(played(@farm.seed, @steps), @farm, @diary)
 
 pub fn Session.new(seed: u64) -> Session { Session { farm: Farm.new(seed) } }
@@ -35,44 +35,44 @@ pub fn Session.replay(seed: u64, steps: [Step]) -> Session? {
   claim if result is some(game) { game.farm.seed == seed and game.steps == steps }
   claim (result is not none) == is_going(played(seed, steps))
 
-  var farm = Farm.new(seed), notes = List<Lines>()
+  var farm = Farm.new(seed), diary = List<Lines>()
   for at, step in steps {
-    invariant is_at(played(seed, steps[..at]), farm, notes)
+    invariant is_at(played(seed, steps[..at]), farm, diary)
     invariant farm.seed == seed and farm.standing == :renting
 
     proof was_going(seed, steps, at + 1)
-    if not replay_step(edit farm, edit notes, step) or farm.standing != :renting { return none }
+    if not replay_step(edit farm, edit diary, step) or farm.standing != :renting { return none }
   }
 
-  Session { farm, diary: notes, steps }
+  Session { farm, diary, steps }
 }
 
 // Returns false if the step is refused, or the game ends before it does.
-fn replay_step(edit farm: Farm, edit notes: List<Lines>, step: Step) -> Bool {
+fn replay_step(edit farm: Farm, edit diary: List<Lines>, step: Step) -> Bool {
   require farm.standing == :renting
 
   claim farm.seed == (old farm).seed
   claim if result {
-    is_at(after_step(Position { farm: old farm, notes: old notes }, step), farm, notes)
+    is_at(after_step(Position { farm: old farm, diary: old diary }, step), farm, diary)
   } else {
-    after_step(Position { farm: old farm, notes: old notes }, step) is none
+    after_step(Position { farm: old farm, diary: old diary }, step) is none
   }
 
-  spec start = Position { farm, notes }
+  spec start = Position { farm, diary }
   match step {
     :act(action) => _ = actions.carry_out(edit farm, action) catch _ { return false }
-    :next => _ = sleep(edit farm, edit notes)
+    :next => _ = sleep(edit farm, edit diary)
     :tend_for(days) => for day in 0..days {
-      invariant is_at(after_tending(start, day), farm, notes)
+      invariant is_at(after_tending(start, day), farm, diary)
 
       if farm.standing != :renting {
         proof stays_over(start, day, days)
         return false
       }
 
-      _ = tend_one_day(edit farm, edit notes)
+      _ = tend_one_day(edit farm, edit diary)
     }
-    :tend => _ = tend_one_day(edit farm, edit notes)
+    :tend => _ = tend_one_day(edit farm, edit diary)
   }
 
   true
@@ -85,7 +85,7 @@ pub fn Session.respond(edit self, line: Str) -> Lines {
 
   claim terminates
 
-  // A line that's blank, mistaken or refused changes nothing: not the farm, the date or the notes.
+  // A line that's blank, mistaken or refused changes nothing: not the farm, the date or the diary.
   claim Session.obey returned _ or identical(self, old self)
   claim if @has_quit { @farm.standing == :renting }
 
@@ -105,13 +105,13 @@ fn Session.obey(edit self, parsed: Command) -> Lines {
   // Nor does quitting win or lose the game.
   claim if @has_quit and not old @has_quit { identical(@farm, old @farm) }
 
-  // The farm and the notes never change unless a step is added or removed, which brings on a save.
+  // The farm and the diary never change unless a step is added or removed, which brings on a save.
   claim @steps.size != (old @steps).size or (@farm == old @farm and @diary == old @diary)
 
   // A line that passes any days is one step, however many they are.
   claim if parsed is :next | :tend(_) { succeeds and @steps.size == (old @steps).size + 1 }
 
-  // `undo` takes off the last step. Any other line adds one just if it changes the farm or notes.
+  // `undo` takes off the last step. Any other line adds one just if it changes the farm or diary.
   claim @farm.seed == (old @farm).seed
   claim if parsed == :undo {
     fails == (old @steps).is_empty()
@@ -131,11 +131,7 @@ fn Session.obey(edit self, parsed: Command) -> Lines {
 
       // `==` overlooks a Map's order, and a line that isn't recorded mustn't change even that.
       if @farm != before { @steps.push(:act(action)) } else { @farm = before }
-      if has_new_concern(concerns(@farm), earlier) {
-        reply + concern.warnings(@farm)
-      } else {
-        reply
-      }
+      if has_new_concern(concerns(@farm), earlier) { reply + warnings(@farm) } else { reply }
     }
     :next => {
       _ = sleep(edit @farm, edit @diary)
@@ -155,7 +151,7 @@ fn Session.obey(edit self, parsed: Command) -> Lines {
     :trees => pages.trees(@farm)
     :plan => plan.page(@farm)
     :ledger => pages.ledger(@farm)
-    :notes(days) => if @diary.is_empty() { ["There are no notes yet."] } else { @notes(days) }
+    :notes(days) => if @diary.is_empty() { ["There are no notes yet."] } else { @read_back(days) }
     :help => manual.help()
     :guide => manual.guide()
     :quit => {
@@ -174,30 +170,30 @@ fn Session.undo(edit self) {
     else panic("these steps have been played before")
 }
 
-fn sleep(edit farm: Farm, edit notes: List<Lines>) -> Night {
+fn sleep(edit farm: Farm, edit diary: List<Lines>) -> Night {
   require farm.standing == :renting
 
   claim farm.standing == :renting or not result.events.is_empty()
 
   evening = copy farm
   night = farm.pass_night()
-  notes.push(diary.entry(evening, night, farm))
+  diary.push(entry(evening, night, farm))
   night
 }
 
-fn tend_one_day(edit farm: Farm, edit notes: List<Lines>) -> Night {
+fn tend_one_day(edit farm: Farm, edit diary: List<Lines>) -> Night {
   require farm.standing == :renting
 
   farm.pick_and_feed()
-  sleep(edit farm, edit notes)
+  sleep(edit farm, edit diary)
 }
 
 // Does the daily round until the days are up or `stops_tending` says so. Returns how many passed.
-fn tend(edit farm: Farm, edit notes: List<Lines>, days: Days) -> Days {
+fn tend(edit farm: Farm, edit diary: List<Lines>, days: Days) -> Days {
   require farm.standing == :renting
 
-  claim succeeds and farm.seed == (old farm).seed and notes.size == (old notes).size + result
-  claim is_at(after_tending(Position { farm: old farm, notes: old notes }, result), farm, notes)
+  claim succeeds and farm.seed == (old farm).seed and diary.size == (old diary).size + result
+  claim is_at(after_tending(Position { farm: old farm, diary: old diary }, result), farm, diary)
 
   // It never goes on into a day that warns of rain or of too few leaves, or that has any concern
   // that wasn't there when it began.
@@ -205,10 +201,10 @@ fn tend(edit farm: Farm, edit notes: List<Lines>, days: Days) -> Days {
     tend_one_day never called or may_go_on(concerns(old farm), concerns(morning))
   }
 
-  spec start = Position { farm, notes }
+  spec start = Position { farm, diary }
   for day in 1..=days {
     // So far it has done just what a replay of that many days would.
-    invariant is_at(after_tending(start, day - 1), farm, notes)
+    invariant is_at(after_tending(start, day - 1), farm, diary)
     invariant if day == 1 {
       tend_one_day never called and identical(farm, old farm)
     } else {
@@ -216,7 +212,7 @@ fn tend(edit farm: Farm, edit notes: List<Lines>, days: Days) -> Days {
     }
 
     earlier = concerns(farm)
-    night = tend_one_day(edit farm, edit notes)
+    night = tend_one_day(edit farm, edit diary)
     if stops_tending(night, farm, earlier) { return day }
   }
 
@@ -224,8 +220,8 @@ fn tend(edit farm: Farm, edit notes: List<Lines>, days: Days) -> Days {
 }
 
 spec fn may_go_on(seen: [Concern], found: [Concern]) -> Bool {
-  every each in found {
-    seen.has(each) and each is not :rain_is_coming | :grove_is_short | :hands_are_short
+  every concern in found {
+    seen.has(concern) and concern is not :rain_is_coming | :grove_is_short | :hands_are_short
   }
 }
 
@@ -234,13 +230,13 @@ spec fn may_go_on(seen: [Concern], found: [Concern]) -> Bool {
 fn stops_tending(night: Night, morning: Farm, earlier: [Concern]) -> Bool {
   if has_news(night) { return true }
   found = concerns(morning)
-  found.any(each => each.is_daily()) or has_new_concern(found, earlier)
+  found.any(concern => concern.is_daily()) or has_new_concern(found, earlier)
 }
 
 // A concern is shown as soon as it begins, by night or by day, so the player has seen the earlier
 // ones.
 fn has_new_concern(found: [Concern], earlier: [Concern]) -> Bool {
-  found.any(each => not earlier.has(each))
+  found.any(concern => not earlier.has(concern))
 }
 
 fn has_news(night: Night) -> Bool {
@@ -248,12 +244,12 @@ fn has_news(night: Night) -> Bool {
     or night.trays.any(note => note.fates.any(fate => fate is :starved | :sickened))
 }
 
-fn Session.notes(self, days: Days) -> Lines { @diary.last_items(days).flat_map(entry => entry) }
+fn Session.read_back(self, days: Days) -> Lines { @diary.last_items(days).flat_map(day => day) }
 
 fn Session.wake(self, days: Days) -> Lines {
   if @is_over() {
-    @notes(days) + List.filled(1, "") + pages.ledger(@farm)
+    @read_back(days) + List.filled(1, "") + pages.ledger(@farm)
   } else {
-    @notes(days) + pages.morning(@farm)
+    @read_back(days) + pages.morning(@farm)
   }
 }

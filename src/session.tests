@@ -7,7 +7,7 @@ fn Session.say(edit self, lines: Str) -> Text {
   printed.join("\n")
 }
 
-test "tending stops for a hatching, after a week, and for a new trouble" {
+test "tending stops for a hatching, after a week, and for a new concern" {
   var game = Session.new(3)
   _ = game.say("hatch 4 3 may; warm nursery 25; tend")
   expect game.farm.day == 2
@@ -16,7 +16,7 @@ test "tending stops for a hatching, after a week, and for a new trouble" {
   expect game.say("tend 30").ends_with("! Crowded: A. Type split to spread them out.")
   expect game.farm.day == 10
 
-  // A trouble that the player has seen doesn't stop it again.
+  // A concern that the player has seen doesn't stop it again.
   _ = game.say("tend 3")
   expect game.farm.day == 13
 }
@@ -110,7 +110,7 @@ fn Move.command(self, today: Int) -> Command {
 
 // Apart from the daily ones, `tend` doesn't stop for a concern that was there when it began, so
 // each must have been shown.
-test "no trouble begins without a warning" (seed: u64, moves: List<Move>) {
+test "no concern begins without a warning" (seed: u64, moves: List<Move>) {
   set_time_limit(120s)
   var game = Session.new(seed)
   _ = game.say("hatch 1; hatch 1; warm nursery 25; next")
@@ -118,7 +118,7 @@ test "no trouble begins without a warning" (seed: u64, moves: List<Move>) {
     before = concerns(game.farm)
     reply = game.obey(move.command(game.farm.day)) catch _ { [] }
     if game.is_over() { return }
-    if concerns(game.farm).any(trouble => not before.has(trouble)) {
+    if concerns(game.farm).any(concern => not before.has(concern)) {
       expect reply.join("\n").ends_with(concern.warnings(game.farm).join("\n"))
     }
   }
@@ -454,7 +454,7 @@ test "tending stops just for news, a new warning, or any of rain or of too few l
       notes = model.say("tend 1")
       if news.any(words => notes.contains(words))
           or daily.any(words => model.warnings().contains(words))
-          or concerns(model.farm).any(trouble => not known.has(trouble)) {
+          or concerns(model.farm).any(concern => not known.has(concern)) {
         break
       }
     }

@@ -24,7 +24,7 @@ pub type Sitting {
 spec fn Sitting.has_changed(self) -> Bool { @keeping != :unchanged }
 
 // Why a save couldn't be used, in words for the player.
-pub data Trouble { reason: Text }
+pub data SaveError { reason: Text }
 
 pub fn Sitting.new(seed: u64) -> Sitting { Sitting { game: Session.new(seed) } }
 
@@ -37,12 +37,12 @@ pub fn Sitting.load(word: Str) -> Sitting {
 }
 
 fn read_name(word: Str) -> SaveName {
-  save_name.read(word) else fail Trouble {
+  save_name.read(word) else fail SaveError {
     reason: "A name is 1 to 20 letters a-z, digits or hyphens, and begins with a letter.",
   }
 }
 
-// If the work fails, the trouble is this heading and then the cause.
+// If the work fails, the reason given is this heading and then the cause.
 fn attempt<T: Owned>(heading: Str, work: fn() -> T fails io.Error | Flaw) -> T {
   work() catch e {
     cause: Text = match e {
@@ -50,7 +50,7 @@ fn attempt<T: Owned>(heading: Str, work: fn() -> T fails io.Error | Flaw) -> T {
       Flaw(flaw) => flaw.reason
     }
 
-    fail Trouble { reason: "{heading}: {cause}." }
+    fail SaveError { reason: "{heading}: {cause}." }
   }
 }
 
@@ -83,7 +83,7 @@ pub fn Sitting.respond(edit self, line: Str) -> Lines {
   }
 
   if command.parse_errand(line) is some(errand) {
-    return @run(errand) catch trouble { paragraph(trouble.reason) }
+    return @run(errand) catch problem { paragraph(problem.reason) }
   }
 
   steps_before = @game.steps.size
@@ -146,7 +146,7 @@ fn Sitting.run(edit self, errand: Errand) -> Lines {
     :load(word, may_drop_changes) => {
       name = read_name(word)
       if not may_drop_changes and @is_at_risk() {
-        fail Trouble {
+        fail SaveError {
           reason: "This game has changes that weren't saved. To drop them: load {name.text} over",
         }
       }
@@ -163,7 +163,7 @@ fn Sitting.keep_copy(self, name: SaveName, may_replace: Bool) -> Lines {
   claim before save_folder.keep_copy(target, _, _) { not target.text.starts_with("game-") }
 
   if name.is_reserved() {
-    fail Trouble { reason: "Names that begin with game- are for games that keep themselves." }
+    fail SaveError { reason: "Names that begin with game- are for games that keep themselves." }
   }
 
   is_kept = attempt("No copy was made", () => {
@@ -171,7 +171,7 @@ fn Sitting.keep_copy(self, name: SaveName, may_replace: Bool) -> Lines {
   })
 
   if not is_kept {
-    fail Trouble {
+    fail SaveError {
       reason: "There's already a save called {name.text}. To replace it: save {name.text} over",
     }
   }
@@ -181,7 +181,7 @@ fn Sitting.keep_copy(self, name: SaveName, may_replace: Bool) -> Lines {
 
 fn Sitting.forget(self, name: SaveName) -> Lines {
   if @own_save()?.name == name {
-    fail Trouble { reason: "This game keeps itself as {name.text}, so that can't be forgotten." }
+    fail SaveError { reason: "This game keeps itself as {name.text}, so that can't be forgotten." }
   }
 
   attempt("{name.text} can't be forgotten", () => save_folder.forget(name))
@@ -260,9 +260,9 @@ fn Sitting.keep_game(edit self) -> Lines {
   saved = attempt("The game can't be saved, but you can play on", () => {
     file = save_file.encode(@game)
     Save { name: save_folder.keep_game(own, file, is_retry), file }
-  }) catch trouble {
+  }) catch problem {
     @keeping = :failed
-    return if is_retry { [] } else { paragraph(trouble.reason) }
+    return if is_retry { [] } else { paragraph(problem.reason) }
   }
 
   @source = saved
