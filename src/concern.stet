@@ -28,6 +28,7 @@ pub table Concern.is_daily(self) -> Bool {
   :draining(_) or :picking_would_drain(_)                => false
 }
 
+// They're in the order that their warnings are shown.
 pub fn concerns(farm: Farm) -> List<Concern> {
   claim every concern in result { concern != :rain_is_coming or has_tomorrow(farm) }
 
@@ -36,7 +37,12 @@ pub fn concerns(farm: Farm) -> List<Concern> {
     result.has(:picking_would_drain(id)) == is_picked_too_far(farm, id)
   }
 
-  tray_concerns(farm) + room_concerns(farm) + leaf_concerns(farm)
+  tray_concerns(farm)
+    + room_concerns(farm)
+    + shortage_concerns(farm)
+    + rain_concerns(farm)
+    + draining_concerns(farm)
+    + picking_concerns(farm)
 }
 
 spec fn is_picked_too_far(farm: Farm, id: TreeId) -> Bool {
@@ -74,36 +80,17 @@ fn room_concerns(farm: Farm) -> List<Concern> {
   found
 }
 
-fn leaf_concerns(farm: Farm) -> List<Concern> {
-  claim every id: TreeId {
-    result.has(:picking_would_drain(id)) == is_picked_too_far(farm, id)
-  }
-
+fn shortage_concerns(farm: Farm) -> List<Concern> {
   var found = List<Concern>()
   shortfall = farm.shortfall()
   if shortfall > farm.grove.spare(farm.keep) { found.push(:grove_is_short) }
   if shortfall > farm.picking_left() { found.push(:hands_are_short) }
-  if has_tomorrow(farm)
-      and farm.weather(farm.day + 1).is_wet
-      and need_tomorrow(farm) > wet_day_picking {
-    found.push(:rain_is_coming)
-  }
-
-  for id, tree in farm.grove.trees {
-    if tree.is_draining() { found.push(:draining(id)) }
-  }
-
-  for id, tree in farm.grove_after_picking().trees {
-    invariant every each: TreeId {
-      found.has(:picking_would_drain(each)) == (each < id and is_picked_too_far(farm, each))
-    }
-
-    if tree.is_draining() and not farm.grove.trees[id].is_draining() {
-      found.push(:picking_would_drain(id))
-    }
-  }
-
   found
+}
+
+fn rain_concerns(farm: Farm) -> List<Concern> {
+  is_wet_tomorrow = has_tomorrow(farm) and farm.weather(farm.day + 1).is_wet
+  if is_wet_tomorrow and need_tomorrow(farm) > wet_day_picking { [:rain_is_coming] } else { [] }
 }
 
 fn has_tomorrow(farm: Farm) -> Bool { farm.standing == :renting and farm.day < last_day }
@@ -116,6 +103,39 @@ fn need_tomorrow(farm: Farm) -> Leaf {
   ahead.pick_and_feed()
   _ = ahead.pass_night()
   all_trays().sum(id => ahead.ration(id))
+}
+
+// The trees that are living off their roots already.
+fn draining_concerns(farm: Farm) -> List<Concern> {
+  claim every concern in result { concern is :draining(_) }
+
+  var found = List<Concern>()
+  for id, tree in farm.grove.trees {
+    if tree.is_draining() { found.push(:draining(id)) }
+  }
+
+  found
+}
+
+// The trees that would begin to, after today's picking.
+fn picking_concerns(farm: Farm) -> List<Concern> {
+  claim every concern in result { concern is :picking_would_drain(_) }
+  claim every id: TreeId {
+    result.has(:picking_would_drain(id)) == is_picked_too_far(farm, id)
+  }
+
+  var found = List<Concern>()
+  for id, tree in farm.grove_after_picking().trees {
+    invariant every each: TreeId {
+      found.has(:picking_would_drain(each)) == (each < id and is_picked_too_far(farm, each))
+    }
+
+    if tree.is_draining() and not farm.grove.trees[id].is_draining() {
+      found.push(:picking_would_drain(id))
+    }
+  }
+
+  found
 }
 
 // Trays or trees that have the same concern share one warning.
