@@ -1,15 +1,9 @@
+import ./helpers { hatched_farm }
+
 fn Farm.reply(edit self, line: Str) -> Text {
   :act(action) = command.parse(line, @day) else panic("{line} isn't an action")
   lines = perform(edit self, action) catch refusal { return explain(refusal, self) }
   lines.join(" ")
-}
-
-fn hatched_farm() -> Farm {
-  var farm = Farm.new(1)
-  farm.set_stove(:nursery, 25)
-  farm.order_eggs(2, 1)
-  _ = farm.pass_night()
-  farm
 }
 
 test "ordering eggs tells you what they'll eat, and if they're too late" {
@@ -23,7 +17,7 @@ test "ordering eggs tells you what they'll eat, and if they're too late" {
 }
 
 test "picking and feeding by hand" {
-  var farm = hatched_farm()
+  var farm = hatched_farm(2)
   expect farm.reply("feed") == "The basket is empty. Pick some leaves first."
   expect farm.reply("pick 30g") == "You pick 30 g. The basket holds 30 g."
   expect farm.reply("feed") == "You lay 30 g on A, which is 6 g too little."
@@ -34,7 +28,7 @@ test "picking and feeding by hand" {
 }
 
 test "a bare split relieves every crowded tray" {
-  var farm = hatched_farm()
+  var farm = hatched_farm(2)
   expect farm.reply("split") == "No tray is crowded. To split one anyway, name it."
   while farm.house.trays[0].crowding() <= 100 {
     for line in ["pick", "feed"] { _ = farm.reply(line) }
@@ -46,7 +40,7 @@ test "a bare split relieves every crowded tray" {
 }
 
 test "a split relieves a tray that holds both large worms and small ones" {
-  var farm = hatched_farm()
+  var farm = hatched_farm(2)
   _ = farm.reply("split a c d e")
   for line in ["give d", "give e", "warm hall 25", "hatch 2 21 may"] { _ = farm.reply(line) }
   while farm.day < 20 {
@@ -61,7 +55,7 @@ test "a split relieves a tray that holds both large worms and small ones" {
 }
 
 test "feed doesn't take credit for a tray that was fed by hand" {
-  var farm = hatched_farm()
+  var farm = hatched_farm(2)
   for line in ["split a", "pick 18g", "feed a"] { _ = farm.reply(line) }
   expect farm.reply("feed") == "The basket is empty. Pick some leaves first."
   _ = farm.reply("pick 10g")
@@ -69,7 +63,7 @@ test "feed doesn't take credit for a tray that was fed by hand" {
 }
 
 test "pick doesn't say that nothing is needed while a tray is short" {
-  var farm = hatched_farm()
+  var farm = hatched_farm(2)
   expect farm.reply("pick 0") == "You pick 0 g. The basket holds 0 g."
   expect farm.reply("feed a") == "Tray A has 0 g for today. Its ration is 36 g."
   expect farm.reply("pick") == "You pick 36 g. The basket holds 36 g."
@@ -86,7 +80,7 @@ test "pick and feed tell the truth about the trays, whichever were fed by hand" 
   picked: Grams,
   by_hand: List<(FirstTrays, Grams)>,
 ) {
-  var farm = hatched_farm()
+  var farm = hatched_farm(2)
   for line in ["split a b c", "warm hall 25", "pick {picked}g"] { _ = farm.reply(line) }
   for (id, grams) in by_hand { _ = farm.reply("feed {letter(id)} {grams}g") }
 
@@ -159,7 +153,7 @@ test "every tray gets what it's due and no more, in whatever order the chores ar
   chores: List<Chore>,
 ) {
   set_time_limit(120s)
-  var farm = hatched_farm(), asked = Asked()
+  var farm = hatched_farm(2), asked = Asked()
   for line in ["split a b c", "warm hall 25"] { _ = farm.reply(line) }
   for chore in chores + [:tend] {
     before = copy farm

@@ -1,19 +1,13 @@
+import ./helpers { hatched_farm }
+
 fn Farm.sleep(edit self) -> Lines {
   evening = copy self
   night = @pass_night()
   entry(evening, night, self)
 }
 
-fn hatched_farm() -> Farm {
-  var farm = Farm.new(1)
-  farm.set_stove(:nursery, 25)
-  farm.order_eggs(1, 1)
-  _ = farm.pass_night()
-  farm
-}
-
 test "a day's note covers the trays and the trees" {
-  var farm = hatched_farm()
+  var farm = hatched_farm(1)
   farm.split(0, [1])
   _ = farm.pick(farm.shortfall(), none)
   farm.feed_rations()
@@ -23,7 +17,7 @@ test "a day's note covers the trays and the trees" {
 }
 
 test "the notes follow a neglected batch to its end" {
-  var farm = hatched_farm()
+  var farm = hatched_farm(1)
   for _ in 0..4 { _ = farm.sleep() }
   expect farm.sleep()[1..] == [
     "        - Not all had their fill: A 0%.",

@@ -1,8 +1,8 @@
+import ./helpers { farm_with_eggs }
+
 // Two spoonfuls that were given two thirds of what they needed for four days.
 fn underfed_farm() -> Farm {
-  var farm = Farm.new(1)
-  farm.set_stove(:nursery, 25)
-  farm.order_eggs(2, 1)
+  var farm = farm_with_eggs(2)
   farm.order_eggs(1, 40)
   for _ in 0..5 {
     _ = farm.pick(farm.shortfall() * 2 / 3, none)
