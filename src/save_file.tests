@@ -1,20 +1,17 @@
 import codec
 import sim
-
-fn played(seed: u64, lines: Str) -> Session {
-  var game = Session.new(seed)
-  for line in lines.split(';') { _ = game.respond(line) }
-  game
-}
+import ./helpers { hatched_game, say }
 
 // It has every kind of step, and stops in the middle of a day, with a tray still owed leaves.
 fn busy_game() -> Session {
-  played(
-    3,
+  var game = Session.new(3)
+  _ = say(
+    edit game,
     "hatch 2; hatch 1 2 jun; hatch 1 5 jul; cancel 2; warm nursery 25; warm hall 24; keep 40; next;"
       + "tend 9; tend 6; split; tend 2; pick 1kg from 2; feed; next; tend 3; sort a;"
       + "split a k; split b loft; merge k l; give l; warm hall off; pick 4g; feed a 10g",
   )
+  game
 }
 
 fn contents_of(game: Session) -> Contents {
@@ -85,7 +82,7 @@ test "an older save is refused if its split left a tray crowded for nothing" {
 }
 
 test "a save that's cut at any length, or has any byte changed to any other, is damaged" {
-  file = encode(played(3, "hatch 1; warm nursery 25; next"))
+  file = encode(hatched_game(1))
   for at in 0..file.size {
     expect decode(file[..at]) fails Flaw.damaged
     for flipped in 1..=255 {
@@ -99,14 +96,16 @@ test "a save that's cut at any length, or has any byte changed to any other, is 
 }
 
 test "a whole save that wouldn't come back exactly is refused" {
-  honest = contents_of(played(3, "hatch 1; warm nursery 25; next"))
+  honest = contents_of(hatched_game(1))
   expect decode(forged(honest)).farm.purse == 2_800
+  var lost = Session.new(3)
+  _ = say(edit lost, "tend 153")
   contents = each(
     Contents { ..honest, rules_version: rules_version + 1 },
     Contents { ..honest, seed: 4 },
     Contents { ..honest, steps: honest.steps + [:next] },
     Contents { ..honest, steps: honest.steps + [:act(:hatch(15, 9))] },
-    contents_of(played(3, "tend 153")),
+    contents_of(lost),
   )
   expect decode(forged(contents)) fails Flaw.unresumable
 }
@@ -130,7 +129,9 @@ test "whatever steps a file has, it's refused or is the game that they play" (
 
 test "a save that needs too much memory is refused, and the program goes on" {
   sim.allow_panics(1)
-  file = encode(played(3, "hatch 15; next"))
+  var game = Session.new(3)
+  _ = say(edit game, "hatch 15; next")
+  file = encode(game)
   expect decode(file, tasks.Limits { memory: 100_000 }) fails Flaw.too_long
   expect decode(file).farm.day == 1
 }

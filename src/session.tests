@@ -1,15 +1,13 @@
 // These tests type lines into one game, and read its replies. Shared helpers come first, and a
 // model or a type of input that only one test uses is just above that test.
 import ./calendar
+import ./helpers { hatched_game }
 import ./room
 
 // ## Helpers
 
-fn Session.say(edit self, lines: Str) -> Text {
-  var printed = Lines()
-  for line in lines.split(';') { printed += @respond(line) }
-  printed.join("\n")
-}
+// A test file can't share a method, so this is how the tests here call the shared function.
+fn Session.say(edit self, lines: Str) -> Text { helpers.say(edit self, lines) }
 
 // Today's warnings, as one line.
 fn Session.warnings(self) -> Text {
@@ -26,13 +24,6 @@ fn Session.headcounts(self) -> List<Int> { @farm.house.trays[..2].map(tray => tr
 fn Session.tend_until_sale(edit self) -> Size {
   while @farm.batches[0].status != :sold { _ = @say("tend") }
   @farm.batches[0].value()
-}
-
-// It's 2 May, and each spoonful in tray A has a ration of 18 g.
-fn hatched_game(spoons: Size) -> Session {
-  var game = Session.new(3)
-  _ = game.say("hatch {spoons}; warm nursery 25; next")
-  game
 }
 
 // It's 21 May, and tray A has 999 molting worms and one that's still eating.
