@@ -1,4 +1,4 @@
-import ./helpers { hatched_farm }
+import ./helpers { FirstTrays, hatched_farm }
 
 fn Farm.reply(edit self, line: Str) -> Text {
   :act(action) = command.parse(line, @day) else panic("{line} isn't an action")
@@ -73,7 +73,6 @@ test "pick doesn't say that nothing is needed while a tray is short" {
     == "Only trays that you fed by hand are short: A. To give them more, pick a weight and feed each by name."
 }
 
-type FirstTrays = Int where 0 <= it <= 2
 type Grams = Int where 0 <= it <= 40
 
 test "pick and feed tell the truth about the trays, whichever were fed by hand" (

@@ -1,3 +1,4 @@
+import ./helpers { FirstTrays }
 import ./tray { hatchlings }
 import ./worm { Stage, Worm }
 
@@ -232,7 +233,6 @@ test "September's leaves don't feed May's worms" {
   expect (farm.year, farm.house.basket) == (2, 0)
 }
 
-type FirstTrays = Int where 0 <= it <= 3
 type Grams = Int where 0 <= it <= 1500
 
 test "feeding lays every ration if it can, and otherwise cuts them all alike" (

@@ -1,5 +1,8 @@
 // What the tests of several modules share.
+import ./calendar { Day, last_day }
+import ./command { Action, Command }
 import ./farm { Farm }
+import ./room { Room }
 import ./session { Session }
 import ./wording { Lines }
 
@@ -30,4 +33,32 @@ pub fn hatched_game(spoons: Size) -> Session {
   var game = Session.new(3)
   _ = say(edit game, "hatch {spoons}; warm nursery 25; next")
   game
+}
+
+pub type Few = Int where 1 <= it <= 4
+pub type FirstTrays = Int where 0 <= it <= 3
+pub type FewDays = Int where 1 <= it <= 6
+
+// Most generated actions name empty trays, so there are also some that keep to the first few.
+pub type Move =
+  | any_action(Action)
+  | hatch(Few)
+  | merge(FirstTrays, FirstTrays)
+  | move(FirstTrays, Room)
+  | sort(FirstTrays)
+  | split(FirstTrays)
+  | stove_off(Room)
+  | tend(FewDays)
+
+pub fn Move.command(self, today: Day) -> Command {
+  match self {
+    :any_action(action) => :act(action)
+    :hatch(spoons) => :act(:hatch(spoons, min(today + 1, last_day)))
+    :merge(from, to) => :act(:merge(from, :tray(to)))
+    :move(from, to) => :act(:merge(from, :room(to)))
+    :sort(from) => :act(:sort(from, :anywhere))
+    :split(from) => :act(:split_within(from, none))
+    :stove_off(room) => :act(:warm(room, none))
+    :tend(days) => :tend(days)
+  }
 }

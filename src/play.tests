@@ -6,23 +6,12 @@ import ./concern { concerns }
 import ./diary
 import ./farm { Farm, Standing, house_price, rent }
 import ./grove { Percent }
+import ./helpers { Few, Move }
 import ./leaf { kilogram }
 import ./pages
 import ./plan
 import ./room { Room }
 import ./worm { Grade, Worm }
-
-type Few = Int where 1 <= it <= 4
-type FirstTrays = Int where 0 <= it <= 3
-
-// Most generated actions name empty trays, so there are also some that keep to the first few.
-type Move =
-  | any_action(Action)
-  | hatch(Few)
-  | merge(FirstTrays, FirstTrays)
-  | sort(FirstTrays)
-  | split(FirstTrays)
-  | days(Few, fed_quarters: Few)
 
 fn Farm.worms(self) -> List<Worm> { @house.trays.flat_map(tray => tray.worms) }
 
@@ -81,27 +70,25 @@ fn Farm.check_accounts(self, outgoings: Int) {
   expect @purse == expected_purse
 }
 
+// On the days that a move passes, the worms get as many quarters of their need as it's paired with.
 test "whatever is done, no worm, leaf or copper appears or vanishes" (
   seed: u64,
-  moves: List<Move>,
+  moves: List<(Move, Few)>,
 ) {
   set_time_limit(120s)
   var farm = Farm.new(seed), outgoings = 0
   farm.set_stove(:nursery, 28)
   farm.order_eggs(1, 1)
-  for move in moves {
-    match move {
-      :any_action(action) => farm.check_action(action)
-      :hatch(spoons) => farm.check_action(:hatch(spoons, min(farm.day + 1, last_day)))
-      :merge(from, to) => farm.check_action(:merge(from, :tray(to)))
-      :sort(from) => farm.check_action(:sort(from, :anywhere))
-      :split(from) => farm.check_action(:split_within(from, none))
-      :days(count, quarters) => for _ in 0..2 * count {
+  for (move, quarters) in moves {
+    match move.command(farm.day) {
+      :act(action) => farm.check_action(action)
+      :tend(count) => for _ in 0..2 * count {
         if farm.standing != :renting { return }
         _ = farm.pick(farm.shortfall() * quarters / 4, none) catch _ { 0 }
         farm.feed_rations()
         outgoings += farm.check_night()
       }
+      else => panic("a move is an action, or days of tending")
     }
 
     farm.check_accounts(outgoings)

@@ -1,7 +1,7 @@
 // These tests type lines into one game, and read its replies. Shared helpers come first, and a
 // model or a type of input that only one test uses is just above that test.
 import ./calendar
-import ./helpers { hatched_game }
+import ./helpers { Few, FirstTrays, Move, hatched_game }
 import ./room
 
 // ## Helpers
@@ -10,9 +10,7 @@ import ./room
 fn Session.say(edit self, lines: Str) -> Text { helpers.say(edit self, lines) }
 
 // Today's warnings, as one line.
-fn Session.warnings(self) -> Text {
-  concern.warnings(@farm).map(line => "{line.trim()}").join(" ")
-}
+fn Session.warnings(self) -> Text { warnings(@farm).map(line => "{line.trim()}").join(" ") }
 
 // The leaves on trays A and B, in milligrams.
 fn Session.laid(self) -> List<Int> { @farm.house.trays[..2].map(tray => tray.leaves) }
@@ -61,31 +59,7 @@ fn rearing_game(seed: u64, spoons: Size, hatch_day: calendar.Day, keep: Int) -> 
   game
 }
 
-type Few = Int where 1 <= it <= 4
-type FirstTrays = Int where 0 <= it <= 3
-
-type Spoons = Int where 1 <= it <= 6
 type LowKeep = Int where 25 <= it <= 55
-
-// Most generated commands name empty trays, so there are also some that keep to the first few.
-type Move =
-  | any_action(command.Action)
-  | hatch(Few)
-  | merge(FirstTrays, FirstTrays)
-  | move(FirstTrays, room.Room)
-  | stove_off(room.Room)
-  | tend(Few)
-
-fn Move.command(self, today: Int) -> Command {
-  match self {
-    :any_action(action) => :act(action)
-    :hatch(spoons) => :act(:hatch(spoons, min(today + 1, calendar.last_day)))
-    :merge(from, to) => :act(:merge(from, :tray(to)))
-    :move(from, to) => :act(:merge(from, :room(to)))
-    :stove_off(place) => :act(:warm(place, none))
-    :tend(days) => :tend(days)
-  }
-}
 
 const picking_warning = "! Today's picking would leave trees living off their roots:"
 
@@ -328,7 +302,7 @@ test "no concern begins without a warning" (seed: u64, moves: List<Move>) {
     reply = game.obey(move.command(game.farm.day)) catch _ { [] }
     if game.is_over() { return }
     if concerns(game.farm).any(concern => not before.has(concern)) {
-      expect reply.join("\n").ends_with(concern.warnings(game.farm).join("\n"))
+      expect reply.join("\n").ends_with(warnings(game.farm).join("\n"))
     }
   }
 }
@@ -525,6 +499,8 @@ test "tending stops before it picks trees below 35%, and then goes on if it's as
   expect second.contains("! Trees living off their roots: 1 2 3 4 5 6 7 8.")
   expect not second.contains(picking_warning)
 }
+
+type Spoons = Int where 1 <= it <= 6
 
 // The model tends a day at a time, and reads each morning's notes and warnings.
 test "tending stops just for news, a new warning, or any of rain or of too few leaves" (
