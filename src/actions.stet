@@ -162,7 +162,7 @@ fn split(edit farm: Farm, from: TrayId, others: [TrayId]) -> Lines {
 }
 
 fn crowded_trays(farm: Farm) -> List<TrayId> {
-  all_trays().filter(id => farm.house.trays[id].crowding() > 100)
+  all_trays().filter(id => farm.house.trays[id].is_crowded())
 }
 
 // If the empty trays won't go round, the most crowded get them.

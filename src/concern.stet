@@ -55,7 +55,7 @@ fn tray_concerns(farm: Farm) -> List<Concern> {
 
   var found = List<Concern>()
   for id, tray in farm.house.trays {
-    if tray.crowding() > 100 { found.push(:crowded(id)) }
+    if tray.is_crowded() { found.push(:crowded(id)) }
     if tray.is_out_of_step() { found.push(:out_of_step(id)) }
     if tray.worms.any(worm => worm.is_feeding() and worm.hunger >= 150) { found.push(:hungry(id)) }
   }

@@ -169,7 +169,8 @@ pub spec fn House.is_well_spread(self, ids: [TrayId]) -> Bool {
   }
 }
 
-// Shares a tray's worms between itself and the others, so that they take the same space in each.
+// Shares a tray's worms between itself and the others, so that they take the same space in each, as
+// nearly as whole worms allow. Then relieves any tray that this has left crowded.
 pub fn House.split(edit self, from: TrayId, others: [TrayId]) {
   require not others.has(from)
 
@@ -187,8 +188,8 @@ pub fn House.split(edit self, from: TrayId, others: [TrayId]) {
   @relieve([from] + others)
 }
 
-// Shares are rounded to whole worms, which can leave one tray crowded while another has room. This
-// moves worms to the emptiest of these trays, for as long as one from a crowded tray would fit.
+// Moves worms to the emptiest of these trays, largest first, for as long as one from a crowded tray
+// would fit there.
 fn House.relieve(edit self, ids: [TrayId]) {
   claim same_worms(old self, self) and @leaves() == (old self).leaves()
   claim every id: TrayId { ids.has(id) or @trays[id] == (old @trays)[id] }
@@ -196,18 +197,19 @@ fn House.relieve(edit self, ids: [TrayId]) {
   claim terminates
 
   loop {
-    decreases @trays.sum(tray => if tray.crowding() > 100 { tray.worms.size } else { 0 })
+    decreases @trays.sum(tray => if tray.is_crowded() { tray.worms.size } else { 0 })
 
     to = ids.max_by(id => @trays[id].free_space()) else return
-    room = @trays[to].free_space()
-    from = ids.first_where(id => @trays[id].crowding() > 100 and @trays[id].has_worm_within(room))
-      else return
+    free_space = @trays[to].free_space()
+    from = ids.first_where(
+      id => @trays[id].is_crowded() and @trays[id].has_worm_that_fits(free_space)
+    ) else return
     spec before = @trays
-    count = @trays[from].put_best_fit_last(room)
+    count = @trays[from].put_best_fit_last(free_space)
     @move_last(count, from, to)
 
     // No worm moves twice, since the tray that it goes to isn't crowded.
-    prove @trays[to].crowding() <= 100
+    prove not @trays[to].is_crowded()
     prove @trays == before.with_item_at(from, @trays[from]).with_item_at(to, @trays[to])
   }
 }

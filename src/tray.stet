@@ -8,8 +8,15 @@ pub data Tray {
   leaves: Stock = 0,  // What has been laid on it today.
 } where worms.size <= most_worms
 
-// How full the tray is, as a percentage. Over 100 is crowded.
-pub fn Tray.crowding(self) -> Size { @worms.sum(worm => space(worm)).ceil_div(tray_space / 100) }
+// How full the tray is, as a percentage, rounded up.
+pub fn Tray.crowding(self) -> Size { @space_taken().ceil_div(tray_space / 100) }
+
+pub fn Tray.is_crowded(self) -> Bool { @crowding() > 100 }
+
+// This is negative if it's crowded.
+pub fn Tray.free_space(self) -> Int { tray_space - @space_taken() }
+
+fn Tray.space_taken(self) -> Size { @worms.sum(worm => space(worm)) }
 
 const tray_space = 120_000  // Every instar's `per_tray` divides this.
 
@@ -27,8 +34,8 @@ pub fn Tray.last_share(self, parts: Int) -> Size {
 
   claim result <= @worms.size
 
-  if @crowding() == 0 { return @worms.size / parts }
-  @last_within(@worms.sum(worm => space(worm)) / parts)
+  taken = @space_taken()
+  if taken == 0 { @worms.size / parts } else { @last_within(taken / parts) }
 }
 
 // How many worms from the end of the list take no more than this much space.
@@ -46,26 +53,25 @@ fn Tray.last_within(self, limit: Size) -> Size {
   @worms.size
 }
 
-// This is negative if it's crowded.
-pub fn Tray.free_space(self) -> Int { tray_space - @worms.sum(worm => space(worm)) }
-
 // True if it wouldn't be over 100% with this worm added.
 pub spec fn Tray.has_room_for(self, worm: Worm) -> Bool {
   @worms.sum(each => space(each)) + space(worm) <= tray_space
 }
 
-pub fn Tray.has_worm_within(self, room: Int) -> Bool { @worms.any(worm => space(worm) <= room) }
+pub fn Tray.has_worm_that_fits(self, free_space: Int) -> Bool {
+  @worms.any(worm => space(worm) <= free_space)
+}
 
-// Puts the largest worm that fits in `room` at the end of the list. Returns how many to move from
-// there, which is more than one only if some of them are spinning, and take no space.
-pub fn Tray.put_best_fit_last(edit self, room: Int) -> Size {
-  require @has_worm_within(room)
+// Puts the largest worm that fits in `free_space` at the end of the list. Returns how many to move
+// from there, which is more than one only if some of them are spinning, and take no space.
+pub fn Tray.put_best_fit_last(edit self, free_space: Int) -> Size {
+  require @has_worm_that_fits(free_space)
 
   claim is_permutation(@worms, old @worms) and @leaves == old @leaves
   claim 1 <= result <= @worms.size
-  claim @worms[@worms.size - result..].sum(worm => space(worm)) <= room
+  claim @worms[@worms.size - result..].sum(worm => space(worm)) <= free_space
 
-  best = @worms.map(worm => space(worm)).filter(size => size <= room).max()
+  best = @worms.map(worm => space(worm)).filter(size => size <= free_space).max()
     else panic("one of them fits")
   @worms.sort_by(worm => space(worm) == best)
   @last_within(best)
