@@ -40,7 +40,7 @@ pub fn carry_out(edit farm: Farm, action: Action) -> Lines {
     :pick(amount, tree) => pick(edit farm, amount, tree)
     :feed_all => feed_all(edit farm)
     :feed(id, amount) => {
-      farm.feed_by_hand(id, amount)
+      farm.feed_by_name(id, amount)
       [
         "Tray {letter(id)} has {weight(farm.house.trays[id].leaves)} for today. Its ration is "
           + "{weight(farm.ration(id))}.",
@@ -143,17 +143,20 @@ fn nothing_to_pick(farm: Farm) -> Lines {
   )
 }
 
-// A tray that was fed by hand is only named in the reply if this adds to it.
+// A tray that was fed by name is only named in the reply if this adds to it.
 fn feed_all(edit farm: Farm) -> Lines {
-  rationed = farm.rationed_trays()
-  by_hand = all_trays().map(id => if rationed.has(id) { 0 } else { farm.house.trays[id].leaves })
+  had = farm.house.trays.map(tray => tray.leaves)
   farm.feed_rations()
-  trays = all_trays().filter(id => farm.house.trays[id].leaves > by_hand[id])
-  laid = trays.sum(id => farm.house.trays[id].leaves)
+  served = all_trays().filter(id => {
+    has = farm.house.trays[id].leaves
+    if farm.is_fed_by_name(id) { has > had[id] } else { has > 0 }
+  })
+
+  laid = served.sum(id => farm.house.trays[id].leaves)
   if farm.shortfall() == 0 and laid == 0 { return ["No tray is due any leaves today."] }
   if laid == 0 { return ["The basket is empty. Pick some leaves first."] }
   short = if farm.shortfall() > 0 { ", which is {weight(farm.shortfall())} too little" } else { "" }
-  paragraph("You lay {weight(laid)} on {letters(trays)}{short}.")
+  paragraph("You lay {weight(laid)} on {letters(served)}{short}.")
 }
 
 fn split(edit farm: Farm, from: TrayId, others: [TrayId]) -> Lines {

@@ -16,7 +16,7 @@ test "ordering eggs tells you what they'll eat, and if they're too late" {
   expect farm.reply("cancel 2") == "Batch 2 is canceled, and you have 2,400 coppers."
 }
 
-test "picking and feeding by hand" {
+test "pick and feed say what they did" {
   var farm = hatched_farm(2)
   expect farm.reply("feed") == "The basket is empty. Pick some leaves first."
   expect farm.reply("pick 30g") == "You pick 30 g. The basket holds 30 g."
@@ -54,7 +54,7 @@ test "a split relieves a tray that holds both large worms and small ones" {
   expect farm.house.trays[..3].map(tray => tray.crowding()) == [70, 70, 70]
 }
 
-test "feed doesn't take credit for a tray that was fed by hand" {
+test "feed doesn't take credit for a tray that was fed by name" {
   var farm = hatched_farm(2)
   for line in ["split a", "pick 18g", "feed a"] { _ = farm.reply(line) }
   expect farm.reply("feed") == "The basket is empty. Pick some leaves first."
@@ -75,13 +75,13 @@ test "pick doesn't say that nothing is needed while a tray is short" {
 
 type Grams = Int where 0 <= it <= 40
 
-test "pick and feed tell the truth about the trays, whichever were fed by hand" (
+test "pick and feed tell the truth about the trays, whichever were fed by name" (
   picked: Grams,
-  by_hand: List<(FirstTrays, Grams)>,
+  by_name: List<(FirstTrays, Grams)>,
 ) {
   var farm = hatched_farm(2)
   for line in ["split a b c", "warm hall 25", "pick {picked}g"] { _ = farm.reply(line) }
-  for (id, grams) in by_hand { _ = farm.reply("feed {letter(id)} {grams}g") }
+  for (id, grams) in by_name { _ = farm.reply("feed {letter(id)} {grams}g") }
 
   var picker = copy farm
   is_content = picker.reply("pick").starts_with("Nothing needs picking.")
@@ -91,7 +91,7 @@ test "pick and feed tell the truth about the trays, whichever were fed by hand" 
 
   served = all_trays().filter(id => {
     leaves = farm.house.trays[id].leaves
-    if by_hand.any(feed => feed.0 == id) { leaves != had[id] } else { leaves > 0 }
+    if by_name.any(feed => feed.0 == id) { leaves != had[id] } else { leaves > 0 }
   })
 
   if served.is_empty() {
@@ -160,7 +160,7 @@ test "every tray gets what it's due and no more, in whatever order the chores ar
       :pick(grams) => _ = farm.reply("pick {grams}g")
       :warm(degrees) => _ = farm.reply("warm nursery {degrees}")
       :feed(id, grams) => {
-        farm.feed_by_hand(id, grams.map(count => 1000 * count)) catch _ { continue }
+        farm.feed_by_name(id, grams.map(count => 1000 * count)) catch _ { continue }
         asked[id] = grams.map(count => 1000 * count) else Int.max_value()
       }
       :merge(from, to) => {

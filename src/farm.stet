@@ -28,7 +28,7 @@ pub type Farm {
   pub readonly keep: Percent = 50,
   stoves: Map<Room, Setting> = Map(),
   picked_today: Leaf = 0,
-  fed_by_hand: Map<TrayId, Request> = Map(),  // trays whose feed for today the keeper has chosen
+  fed_by_name: Map<TrayId, Request> = Map(),  // trays whose feed for today the keeper has chosen
   spent_on_charcoal: Size = 0,
   takings: Takings = 0,  // from every sale so far
 }

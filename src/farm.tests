@@ -50,15 +50,15 @@ test "picking from the whole grove stops at the keep, but a named tree can be st
   expect farm.pick(1, 7) fails :tree_is_bare(7)
 }
 
-test "a shortage is shared among the trays that weren't fed by hand" {
+test "a shortage is shared among the trays that weren't fed by name" {
   var farm = farm_with([2, 3, 4], :feeding(:fourth, 0))
   expect farm.shortfall() == 3_375_000
   _ = farm.pick(2 * kilogram, none)
-  farm.feed_by_hand(2, kilogram)
+  farm.feed_by_name(2, kilogram)
   farm.feed_rations()
   expect farm.house.trays[2..5].map(tray => tray.leaves) == [1_000_000, 500_000, 500_000]
   expect farm.shortfall() == 1_250_000
-  expect farm.feed_by_hand(5, none) fails :tray_is_empty(5)
+  expect farm.feed_by_name(5, none) fails :tray_is_empty(5)
 }
 
 test "a crowded tray is split onto just enough empty ones, the nearest first" {
@@ -83,7 +83,7 @@ test "worms aren't moved from nowhere, to nowhere or onto their own tray" {
 
 test "a tray that was told to fast gets a ration again once it's rearranged" {
   var farm = farm_with([0], :feeding(:fourth, 0))
-  farm.feed_by_hand(0, 0)
+  farm.feed_by_name(0, 0)
   expect farm.shortfall() == 0
   farm.split(0, [1])
   expect farm.shortfall() == 1_125_000
@@ -237,14 +237,14 @@ type Grams = Int where 0 <= it <= 1500
 
 test "feeding lays every ration if it can, and otherwise cuts them all alike" (
   picked: Grams,
-  by_hand: (FirstTrays, Grams)?,
+  by_name: (FirstTrays, Grams)?,
 ) {
   var farm = farm_with([0, 1, 2, 3], :feeding(:third, 0))
   _ = farm.merge(3, :tray(2))
   farm.split(0, [3])
   _ = farm.pick(picked * 1000, none)
-  if by_hand is some((id, grams)) { farm.feed_by_hand(id, grams * 1000) }
-  due = all_trays().filter(id => by_hand?.0 != id)
+  if by_name is some((id, grams)) { farm.feed_by_name(id, grams * 1000) }
+  due = all_trays().filter(id => by_name?.0 != id)
   (available, needed) = (farm.house.basket, due.sum(id => farm.ration(id)))
 
   farm.feed_rations()

@@ -4,14 +4,14 @@ part of farm
 // The meal that the keeper asked for when feeding a tray by name.
 type Request = ration | weight(Leaf)
 
-// The trays that get an ordinary ration today, which is all but those that were fed by hand.
-pub fn Farm.rationed_trays(self) -> List<TrayId> {
-  all_trays().filter(id => not @fed_by_hand.has(id))
-}
+pub fn Farm.is_fed_by_name(self, id: TrayId) -> Bool { @fed_by_name.has(id) }
+
+// The trays that get an ordinary ration today, which is all but those that were fed by name.
+fn Farm.rationed_trays(self) -> List<TrayId> { all_trays().filter(id => not @is_fed_by_name(id)) }
 
 // What a tray is due today if this is its ration.
 fn Farm.due(self, id: TrayId, ration: Ration) -> Ration {
-  if @fed_by_hand.get(id) is some(:weight(named)) { min(named, ration) } else { ration }
+  if @fed_by_name.get(id) is some(:weight(named)) { min(named, ration) } else { ration }
 }
 
 // The trays that the keeper chose to give less than a ration.
@@ -19,10 +19,10 @@ pub fn Farm.stinted_trays(self) -> List<TrayId> {
   all_trays().filter(id => @due(id, @ration(id)) < @ration(id))
 }
 
-// What a tray with this ration holds once it's fed, if nothing is short. One that was fed by hand
+// What a tray with this ration holds once it's fed, if nothing is short. One that was fed by name
 // keeps whatever it has beyond its due.
 pub fn Farm.full_feed(self, id: TrayId, ration: Ration) -> Ration {
-  if @fed_by_hand.has(id) { max(@due(id, ration), @house.trays[id].leaves) } else { ration }
+  if @is_fed_by_name(id) { max(@due(id, ration), @house.trays[id].leaves) } else { ration }
 }
 
 fn Farm.full_feeds(self) -> List<Ration> {
@@ -37,9 +37,9 @@ pub fn Farm.shortfall(self) -> Leaf {
   max(@full_feeds().sum() - @house.trays.sum(tray => tray.leaves) - @house.basket, 0)
 }
 
-// No tray that was fed by hand has lost a leaf, or been added to beyond the weight named for it.
+// No tray that was fed by name has lost a leaf, or been added to beyond the weight named for it.
 spec fn respects_requests(before: Farm, after: House) -> Bool {
-  every id, request in before.fed_by_hand {
+  every id, request in before.fed_by_name {
     (had, has) = (before.house.trays[id].leaves, after.trays[id].leaves)
     has >= had and if request is :weight(named) { has <= max(had, named) }
   }
@@ -50,11 +50,11 @@ spec fn serves_every_tray(before: Farm, after: House) -> Bool {
   every id: TrayId {
     has = after.trays[id].leaves
     has >= before.ration(id)
-      or (before.fed_by_hand.get(id) is some(:weight(named)) and has >= named)
+      or (before.fed_by_name.get(id) is some(:weight(named)) and has >= named)
   }
 }
 
-// Pays what's owed to the trays that were fed by hand, in letter order, and then lays the others'
+// Pays what's owed to the trays that were fed by name, in letter order, and then lays the others'
 // rations. If there isn't enough left, each of those goes short in the same proportion.
 pub fn Farm.feed_rations(edit self) {
   claim @house.leaves() == (old @house).leaves() and same_worms(old @house, @house)
@@ -86,7 +86,7 @@ pub fn Farm.grove_after_picking(self) -> Grove {
 
 // Gives one tray this much for today, or its ration, as far as the basket allows. It's owed
 // whatever it then lacks of its due.
-pub fn Farm.feed_by_hand(edit self, id: TrayId, amount: Leaf?) {
+pub fn Farm.feed_by_name(edit self, id: TrayId, amount: Leaf?) {
   claim if fails { identical(self, old self) }
   claim @house.leaves() == (old @house).leaves() and same_worms(old @house, @house)
 
@@ -98,5 +98,5 @@ pub fn Farm.feed_by_hand(edit self, id: TrayId, amount: Leaf?) {
 
   if @house.is_vacant(id) { fail Refusal.tray_is_empty(id) }
   @house.lay(id, amount else @ration(id))
-  @fed_by_hand[id] = if amount is some(named) { :weight(named) } else { :ration }
+  @fed_by_name[id] = if amount is some(named) { :weight(named) } else { :ration }
 }

@@ -81,7 +81,7 @@ pub fn Farm.pass_night(edit self) -> Night {
   var events = @grow_trees() + @sell_cocoons()
   @house.wilt()
   @picked_today = 0
-  @fed_by_hand = Map()
+  @fed_by_name = Map()
   if @day == last_day {
     events.append(@end_season())
   } else {

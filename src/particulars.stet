@@ -25,7 +25,7 @@ pub fn Farm.to_bytes(self) -> List<u8> {
     keep,
     stoves,
     picked_today,
-    fed_by_hand,
+    fed_by_name,
     spent_on_charcoal,
     takings,
   } = self
@@ -34,6 +34,6 @@ pub fn Farm.to_bytes(self) -> List<u8> {
     date: (seed, year, day),
     accounts: (purse, spent_on_charcoal, takings, standing),
     stock: (grove, house, batches),
-    chores: (keep, stoves, picked_today, fed_by_hand),
+    chores: (keep, stoves, picked_today, fed_by_name),
   })
 }

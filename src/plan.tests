@@ -74,7 +74,7 @@ test "the plan shows the trees as following it leaves them, whatever has been pi
 
 test "the plan picks today what tending does, whichever trays were fed by name" (
   picked: Kilograms,
-  by_hand: List<(TwoTrays, Kilograms?)>,
+  by_name: List<(TwoTrays, Kilograms?)>,
 ) {
   var farm = hatched_farm(1)
   farm.set_keep(0)
@@ -82,7 +82,7 @@ test "the plan picks today what tending does, whichever trays were fed by name" 
   farm.tend_until(23)
 
   _ = farm.pick(picked * kilogram, none)
-  for (id, amount) in by_hand { farm.feed_by_hand(id, amount.map(count => count * kilogram)) }
+  for (id, amount) in by_name { farm.feed_by_name(id, amount.map(count => count * kilogram)) }
   planned = page(farm)
   farm.pick_and_feed()
 

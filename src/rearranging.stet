@@ -130,7 +130,7 @@ fn Farm.clear_tray(edit self, id: TrayId) -> Size {
     ..old self,
     house: @house,
     batches: @batches,
-    fed_by_hand: @fed_by_hand,
+    fed_by_name: @fed_by_name,
   })
 
   claim has_recorded(old @batches, @batches, [])
@@ -169,5 +169,5 @@ fn record_gifts(edit batches: List<Batch>, worms: [Worm]) {
 
 // Rearranging puts the trays' leaves back in the basket, so they're due a ration again.
 fn Farm.forget_feed(edit self, trays: [TrayId]) {
-  @fed_by_hand.retain((id, _) => not trays.has(id))
+  @fed_by_name.retain((id, _) => not trays.has(id))
 }
