@@ -11,56 +11,62 @@ import ./room { Room, Setting, TrayId, all_trays, letter, room_of }
 import ./batch { spoon_price }
 import ./wording { Lines, coppers, counted, letters, paragraph, weight }
 
+// What to tell the player, and whether the page of trays is to follow it.
+pub type Reply = alone(Lines) | with_trays(Lines)
+
 pub fn perform(edit farm: Farm, action: Action) -> Lines {
   claim if fails { identical(farm, old farm) }
   claim action is :give(_) or same_worms((old farm).house, farm.house)
 
-  shows_trays = action is :split_onto(_, _) | :split_within(_, _) | :merge(_, _) | :sort(_, _)
-    or (action is :split_crowded and not crowded_trays(farm).is_empty())
-  reply = carry_out(edit farm, action)
-  if shows_trays { reply + pages.trays(farm) } else { reply }
+  match carry_out(edit farm, action) {
+    :alone(lines) => lines
+    :with_trays(lines) => lines + pages.trays(farm)
+  }
 }
 
-// This leaves out the page of trays, which would be most of the work of loading a large game.
-pub fn carry_out(edit farm: Farm, action: Action) -> Lines {
+// This doesn't draw the page of trays, which would be most of the work of loading a large game.
+pub fn carry_out(edit farm: Farm, action: Action) -> Reply {
   claim if fails { identical(farm, old farm) }
   claim action is :give(_) or same_worms((old farm).house, farm.house)
 
   match action {
-    :hatch(spoons, day) => hatch(edit farm, spoons, day)
+    :hatch(spoons, day) => :alone(hatch(edit farm, spoons, day))
     :cancel(index) => {
       farm.cancel_eggs(index)
-      ["Batch {index + 1} is canceled, and you have {coppers(farm.purse)}."]
+      :alone(["Batch {index + 1} is canceled, and you have {coppers(farm.purse)}."])
     }
-    :warm(room, setting) => warm(edit farm, room, setting)
+    :warm(room, setting) => :alone(warm(edit farm, room, setting))
     :keep(percent) => {
       farm.set_keep(percent)
-      ["Keeping {percent}% on each tree, the grove can spare {weight(farm.grove.spare(percent))}."]
+      spare = farm.grove.spare(percent)
+      :alone(["Keeping {percent}% on each tree, the grove can spare {weight(spare)}."])
     }
-    :pick(amount, tree) => pick(edit farm, amount, tree)
-    :feed_all => feed_all(edit farm)
+    :pick(amount, tree) => :alone(pick(edit farm, amount, tree))
+    :feed_all => :alone(feed_all(edit farm))
     :feed(id, amount) => {
       farm.feed_by_name(id, amount)
-      [
+      :alone([
         "Tray {letter(id)} has {weight(farm.house.trays[id].leaves)} for today. Its ration is "
           + "{weight(farm.ration(id))}.",
-      ]
+      ])
     }
     :split_crowded => split_crowded(edit farm)
-    :split_onto(from, others) => split(edit farm, from, others)
+    :split_onto(from, others) => :with_trays(split(edit farm, from, others))
     :split_within(from, room) => {
       others = farm.trays_to_split_onto(from, room)
-      split(edit farm, from, others)
+      :with_trays(split(edit farm, from, others))
     }
     :merge(from, place) => {
       to = farm.merge(from, place)
-      paragraph("You tip tray {letter(from)} into {where_is(to)}.")
+      :with_trays(paragraph("You tip tray {letter(from)} into {where_is(to)}."))
     }
     :sort(from, place) => {
       to = farm.sort(from, place)
-      paragraph("You sort tray {letter(from)}, lifting the odd ones into {where_is(to)}.")
+      :with_trays(
+        paragraph("You sort tray {letter(from)}, lifting the odd ones into {where_is(to)}.")
+      )
     }
-    :give(id) => ["A neighbor carries off {counted(farm.give_away(id), "worm")}."]
+    :give(id) => :alone(["A neighbor carries off {counted(farm.give_away(id), "worm")}."])
   }
 }
 
@@ -169,13 +175,15 @@ fn crowded_trays(farm: Farm) -> List<TrayId> {
 }
 
 // If the empty trays won't go round, the most crowded get them.
-fn split_crowded(edit farm: Farm) -> Lines {
+fn split_crowded(edit farm: Farm) -> Reply {
   // A refusal partway through would leave the earlier trays split.
   claim succeeds
   claim same_worms((old farm).house, farm.house)
 
   crowded = crowded_trays(farm).sorted_by(id => -farm.house.trays[id].crowding())
-  if crowded.is_empty() { return ["No tray is crowded. To split one anyway, name it."] }
+  if crowded.is_empty() {
+    return :alone(["No tray is crowded. To split one anyway, name it."])
+  }
 
   var lines = Lines()
   for at, from in crowded {
@@ -189,5 +197,5 @@ fn split_crowded(edit farm: Farm) -> Lines {
     }
   }
 
-  lines
+  :with_trays(lines)
 }
