@@ -72,6 +72,47 @@ test "the suggested opening raises a batch of fine cocoons" with scenarios {
   })
 }
 
+test "the example in README.md runs as it's shown" with scenarios {
+  with_game(() => {
+    run = start_command("--seed 3")
+    expect say(run, "hatch 2; warm nursery 25; warm hall 25; tend").ends_with("""
+       1 May  18° dry   No worms. Trees 104.0 kg.
+      At dawn, batch 1 hatches: 2,000 worms, fine as eyelashes, in tray A in the
+      nursery.
+
+      == 2 May, year 1: 2,600 coppers ==
+      Weather  18° dry today; then 15° dry, 15° dry, 11° dry
+      Rooms    nursery A-B 25°, hall C-H 20°, loft I-J 24°, cellar K-L 18°
+      Stoves   nursery 25° (12 today), hall 25° (unlit)
+      Grove    107.9 kg in leaf, 7.9 kg to spare keeping 50%; health 85%
+      Leaves   0 g in the basket, 36 g more needed; you can pick 20.0 kg
+        Tray           Worms  Doing         Days  Silk  Full  Ration  Laid
+        A     nursery  2,000  eating (1st)     0  fine   10%    36 g
+
+      """)
+    for date in ["15 May", "21 May"] {
+      reply = say(run, "tend 30; split")
+      expect reply.contains("== {date}") and reply.contains("You spread tray A")
+    }
+
+    page = say(run, "tend 30")
+    expect page.contains("== 26 May") and page.ends_with("""
+      ! Rain tomorrow will hold you to 8.0 kg, and the worms may need 9.0 kg. Pick
+        extra today, though a quarter of it will wilt.
+
+      """)
+    expect say(run, "pick 12kg; tend 30").contains("""
+      The reeler grades batch 1: 2,000 cocoons from 2,000 eggs.
+        2,000  fine  at 5  10,000
+            0  fair  at 3       0
+            0  poor  at 1       0
+      She pays you 10,000 coppers.
+
+      == 2 Jun, year 1: 11,022 coppers ==
+      """)
+  })
+}
+
 test "blank lines and nonsense are survived, and nothing is read after quit" with scenarios {
   with_game(() => {
     played = run_command("", input: "\n  \nfly\r\nQUIT\nhatch 1\n")
