@@ -228,6 +228,8 @@ spec fn may_go_on(seen: [Concern], found: [Concern]) -> Bool {
 // `tend` stops for the night's news, for any daily concern in the morning, and for any other that
 // wasn't among the `earlier` ones, from the day before.
 fn stops_tending(night: Night, morning: Farm, earlier: [Concern]) -> Bool {
+  claim result or may_go_on(earlier, concerns(morning))
+
   if has_news(night) { return true }
   found = concerns(morning)
   found.any(concern => concern.is_daily()) or has_new_concern(found, earlier)
